@@ -1,0 +1,111 @@
+// One tile's ground and the lava on it, and the laws by which that lava runs and cools. Heights and
+// depths are in millimeters, and heights are measured from sea level.
+
+pub const meter = 1000
+
+// Lava erupts at `max_heat`, and hardens at 0.
+pub const max_heat = 10_000
+
+pub type Heat = Int where 0 <= it <= max_heat
+
+// The number of hoses that are spraying a tile.
+pub type Jets = u8
+
+pub data Cell { bedrock: Int, earth: Size = 0, rock: Size = 0, lava: Size = 0, heat: Heat = 0 }
+
+// The height of the solid ground, with its barrier and its hardened lava.
+pub fn Cell.floor(self) -> Int { @bedrock + @earth + @rock }
+
+pub fn Cell.surface(self) -> Int { @floor() + @lava }
+
+// Lava that's creeping along the seabed doesn't stop a boat until it breaks the surface.
+pub fn Cell.is_open_water(self) -> Bool { @surface() < 0 }
+
+// Lava stands still until its depth times its drop, in square millimeters, passes its strength.
+const hot_strength = 900_000
+const strength_per_lost_heat = 450
+
+// The higher this is, the slower all lava runs.
+const viscosity = 160_000_000
+
+// Returns how much lava runs from one tile to the next in a tick.
+pub fn outflow(from: Cell, to: Cell) -> Size {
+  // It only runs downhill, and only the part that stands above the next tile's ground.
+  claim if result > 0 { to.surface() + result <= from.surface() - result }
+
+  // A tile has enough for all four of its neighbors.
+  claim 4 * result <= from.lava
+
+  drop = from.surface() - to.surface()
+  depth = from.surface() - max(from.floor(), to.floor())
+  if drop <= 0 or depth <= 0 { return 0 }
+
+  strength = hot_strength + strength_per_lost_heat * (max_heat - from.heat)
+  push = max(depth * drop - strength, 0)
+
+  // Any more than an eighth could overshoot the level, and the lava would slosh back and forth.
+  min(push * from.heat / viscosity, min(depth, drop) / 8)
+}
+
+// Mixes more lava into what's here.
+pub fn Cell.add_lava(edit self, amount: Size, heat: Heat) {
+  claim self == Cell { ..old self, lava: old @lava + amount, heat: @heat }
+
+  if amount == 0 { return }
+  @heat = (@heat * @lava + heat * amount) / (@lava + amount)
+  @lava += amount
+}
+
+// What each of these takes from a tile in a tick, in heat times millimeters.
+const air_chill = 30_000
+const sea_chill = 90_000
+const jet_chill = 400_000
+
+// Even the deepest pool loses this much heat in a tick, so every eruption comes to an end.
+const least_heat_loss = 14
+
+// Thin lava cools faster than deep lava.
+fn Cell.heat_loss(self, jets: Jets) -> Size {
+  chill = air_chill + jet_chill * Int(jets) + if @floor() < 0 { sea_chill } else { 0 }
+  least_heat_loss + chill / (@lava + meter / 2)
+}
+
+// Returns this cell after a tick of cooling. Lava that has lost all of its heat is rock.
+pub fn Cell.cooled(self, jets: Jets) -> Cell {
+  claim result.rock + result.lava == @rock + @lava and result.rock >= @rock
+  claim result.bedrock == @bedrock and result.earth == @earth
+  claim result.lava == 0 or result.heat < @heat
+
+  if @lava == 0 { return self }
+  heat = @heat - @heat_loss(jets)
+  if heat > 0 {
+    Cell { ..self, heat }
+  } else {
+    Cell { ..self, rock: @rock + @lava, lava: 0, heat: 0 }
+  }
+}
+
+// Nothing in the cell measures over 100 km, so its arithmetic can't overflow.
+spec fn Cell.is_earthly(self) -> Bool { @bedrock.abs() + @earth + @rock + @lava <= 100_000 * meter }
+
+pub proof fn spray_never_warms(cell: Cell, fewer: Jets, more: Jets) {
+  require fewer <= more and cell.is_earthly()
+  claim cell.cooled(more).heat <= cell.cooled(fewer).heat
+  claim cell.cooled(more).rock >= cell.cooled(fewer).rock
+}
+
+pub proof fn cooler_lava_is_no_faster(from: Cell, to: Cell, cooler: Heat) {
+  require cooler <= from.heat
+  claim outflow(Cell { ..from, heat: cooler }, to) <= outflow(from, to)
+}
+
+// However high a barrier is, fresh lava that stands a meter and a half above it spills over.
+pub proof fn fresh_lava_spills(from: Cell, to: Cell) {
+  require from.is_earthly() and to.is_earthly()
+  require from.heat == max_heat and from.lava >= 1500 and from.surface() >= to.surface() + 1500
+  claim outflow(from, to) > 0
+
+  drop = from.surface() - to.surface()
+  depth = from.surface() - max(from.floor(), to.floor())
+  proof product_grows(1500, 1500, depth, drop)
+}
