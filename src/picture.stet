@@ -1,0 +1,112 @@
+// Paints the land at any size. A character holds two pixels, one above the other.
+import extra/tui { Frame, Style }
+import ./cell { meter }
+import ./grid { Tile, column_of, columns, nearest_tile, row_of, rows, tile_count }
+import ./land { Land }
+import ./palette { Material, Rgb }
+
+data Look { material: Material, color: Rgb }
+
+// The whole map is `width` by `height` characters. `left` and `top` are how many of those have
+// scrolled out of the frame.
+pub type Picture { looks: List<Look>, width: Int, height: Int, left: Int, top: Int, tick: Size }
+
+// The map is stretched to fill the frame. But a tile needs two characters, so in a small frame the
+// map scrolls to keep `focus` in sight.
+pub fn Picture.new(land: Land, frame: Frame, focus: Tile, tick: Size) -> Picture {
+  (width, height) = (max(frame.columns, 2 * columns), max(frame.rows, rows))
+  Picture {
+    looks: List.filled_by(tile_count, tile => look_of(land, tile)),
+    width,
+    height,
+    left: (2 * column_of(focus) + 1 - frame.columns / 2).clamp(0, width - frame.columns),
+    top: (row_of(focus) - frame.rows / 2).clamp(0, height - frame.rows),
+    tick,
+  }
+}
+
+// The light comes from the top left, so that ridges and hollows stand out.
+fn look_of(land: Land, tile: Tile) -> Look {
+  cell = land.cells[tile]
+  (material, color) = (palette.material_of(cell), palette.color_of(cell))
+  if material is :water | :lava { return Look { material, color } }
+
+  west = land.cells[nearest_tile(column_of(tile) - 1, row_of(tile))].surface()
+  north = land.cells[nearest_tile(column_of(tile), row_of(tile) - 1)].surface()
+  rise = F64(2 * cell.surface() - max(west, 0) - max(north, 0)) / F64(meter)
+  Look { material, color: color.lit((1.05 + 0.045 * rise).clamp(0.7, 1.2)) }
+}
+
+// Returns a number from 0 to 1 that looks random, but is always the same for these three.
+pub fn speckle(a: Int, b: Int, c: Int) -> F64 {
+  var hash = u32.wrap(a) *% 374_761_393 +% u32.wrap(b) *% 668_265_263 +% u32.wrap(c) *% 951_274_213
+  hash = (hash ^ (hash >> 13)) *% 1_274_126_177
+  F64(hash >> 22) / 1024.0
+}
+
+// Blends the four nearest tiles. Only those of the strongest material count, so a shore or the edge
+// of a flow is rounded but stays sharp.
+fn Picture.pixel(self, x: Int, y: Int) -> Rgb {
+  across = (F64(x) + 0.5) * F64(columns) / F64(@width) - 0.5
+  down = (F64(y) + 0.5) * F64(rows) / F64(2 * @height) - 0.5
+  column = across.floor().to_int_clamped(-1, columns)
+  row = down.floor().to_int_clamped(-1, rows)
+  (right, below) = (across - F64(column), down - F64(row))
+  corners = [
+    (@looks[nearest_tile(column, row)], (1.0 - right) * (1.0 - below)),
+    (@looks[nearest_tile(column + 1, row)], right * (1.0 - below)),
+    (@looks[nearest_tile(column, row + 1)], (1.0 - right) * below),
+    (@looks[nearest_tile(column + 1, row + 1)], right * below),
+  ]
+
+  var weights = [0.0; 4], colors = [palette.rgb(0); 4], strongest = Material.water
+  for (look, weight) in corners {
+    if weight <= 0.0 { continue }
+    slot = Int(look.material)
+    weights[slot] += weight
+    colors[slot] = colors[slot].mixed(look.color, weight / weights[slot])
+    if weights[slot] > weights[Int(strongest)] { strongest = look.material }
+  }
+
+  colors[Int(strongest)].lit(@grain(strongest, x, y))
+}
+
+fn Picture.grain(self, material: Material, x: Int, y: Int) -> F64 {
+  match material {
+    :water => 0.96 + 0.08 * speckle(x / 3, y, 0)
+    :soil => 0.97 + 0.06 * speckle(x, y, 0)
+    :rock => 0.9 + 0.2 * speckle(x, y, 0)
+    :lava => 0.86 + 0.2 * speckle(x, y, (@tick + x + 3 * y) / 5)
+  }
+}
+
+pub fn Picture.paint(self, edit frame: Frame) {
+  for row in 0..frame.rows {
+    for column in 0..frame.columns {
+      (x, y) = (@left + column, 2 * (@top + row))
+      style = Style { color: @pixel(x, y).color(), background: @pixel(x, y + 1).color() }
+      frame.put(column, row, "▀", style)
+    }
+  }
+}
+
+// Returns where in the frame the two characters at the middle of a tile begin.
+pub fn Picture.place_of(self, tile: Tile) -> (Int, Int) {
+  column = ((2 * column_of(tile) + 1) * @width - columns) / (2 * columns)
+  row = (2 * row_of(tile) + 1) * @height / (2 * rows)
+  (column - @left, row - @top)
+}
+
+// Writes over the land, and keeps its colors behind the text.
+pub fn Picture.write(self, edit frame: Frame, place: (Int, Int), text: Str, ink: Rgb) {
+  for offset, char in text.char_list() {
+    (column, row) = (place.0 + offset, place.1)
+    (x, y) = (@left + column, 2 * (@top + row))
+    behind = @pixel(x, y).mixed(@pixel(x, y + 1), 0.5)
+    frame.put(column, row, "{char}", Style { color: ink.color(), background: behind.color() })
+  }
+}
+
+pub fn Picture.mark(self, edit frame: Frame, tile: Tile, text: Str, ink: Rgb) {
+  @write(edit frame, @place_of(tile), text, ink)
+}
