@@ -1,19 +1,89 @@
 // One game, from the first tremor to the verdict. It knows nothing about the screen or the clock.
 import random
 import ./coast { Coast }
-import ./grid { Tile }
+import ./eruption { Eruption, Phase }
+import ./grid { Tile, tile_count }
+import ./harbor { Passage, is_free_of_rock, is_sailable }
 import ./land { Land }
+
+const points_per_home = 100
+
+pub data Home { tile: Tile, is_standing: Bool = true }
+
+pub type Outcome = held | lost
 
 pub type Game {
   pub readonly land: Land,
   pub readonly docks: List<Tile>,
-  pub readonly homes: List<Tile>,
-  pub readonly vents: List<Tile>,
+  pub readonly homes: List<Home>,
+  pub readonly eruption: Eruption,
+  pub readonly passage: Passage,
   pub readonly tick: Size = 0,
 }
+  // **The verdict on the harbor is true,** and is never left over from an earlier state of the
+  // land.
+  claim match @passage {
+    :open(route) => is_sailable(route, @land, @docks)
+    :blocked => every path: List<Tile> { not is_sailable(path, @land, @docks) }
+    :sealed => every path: List<Tile> { not is_free_of_rock(path, @land, @docks) }
+  }
 
 pub fn Game.new(seed: u32) -> Game {
   var rng = random.new(seed)
-  coast = Coast.new(edit rng)
-  Game { land: Land.new(coast.heights), docks: coast.docks, homes: coast.homes, vents: coast.vents }
+  Game.on(Coast.new(edit rng), edit rng)
+}
+
+fn Game.on(coast: Coast, edit rng: random.Rng) -> Game {
+  land = Land.new(coast.heights)
+  Game {
+    passage: harbor.passage(land, coast.docks),
+    land,
+    docks: coast.docks,
+    homes: coast.homes.map(tile => Home { tile }),
+    eruption: Eruption.new(coast.vents, edit rng),
+  }
+}
+
+pub fn Game.phase(self) -> Phase { @eruption.phase(@tick) }
+
+// The eruption ends when its last lava has hardened.
+fn Game.has_eruption_ended(self) -> Bool { @phase() is :spent and not @land.has_molten_lava() }
+
+// Returns none while the game goes on.
+pub fn Game.outcome(self) -> Outcome? {
+  claim if result == some(:lost) {
+    every path: List<Tile> { not is_sailable(path, @land, @docks) }
+  }
+
+  claim if result == some(:held) {
+    @has_eruption_ended() and @passage is :open(route) and is_sailable(route, @land, @docks)
+  }
+
+  claim if @has_eruption_ended() { result is not none }
+
+  if @passage is :sealed { return :lost }
+  if not @has_eruption_ended() { return none }
+  if @passage is :open(_) { :held } else { :lost }
+}
+
+pub fn Game.homes_standing(self) -> Size { @homes.count(home => home.is_standing) }
+
+// A home is worth a quarter as much in a town that has no harbor.
+pub fn Game.score(self) -> Int {
+  points = points_per_home * @homes_standing()
+  if @outcome() == some(:lost) { points / 4 } else { points }
+}
+
+// Runs one tick, unless the game is over.
+pub fn Game.advance(edit self) {
+  if @outcome() is not none { return }
+  if @phase() is :erupting(surge) { @land.erupt(surge.vent, surge.rate) }
+  @land.flow()
+  for edit home in @homes {
+    if @land.cells[home.tile].lava > 0 { home.is_standing = false }
+  }
+
+  @land.cool(List.filled(tile_count, u8(0)))
+  @passage = harbor.passage(@land, @docks)
+  @tick += 1
 }

@@ -20,13 +20,13 @@ pub fn draw(edit frame: Frame, game: Game, cursor: Tile) {
 
 fn draw_town(edit frame: Frame, picture: Picture, game: Game) {
   for dock in game.docks { picture.mark(edit frame, dock, "╥╥", timber) }
-  for home in game.homes {
+  for home in game.homes.map(each => each.tile) {
     picture.mark(edit frame, home, "▟▙", house_paints[home % house_paints.size])
   }
 }
 
 fn draw_fissure(edit frame: Frame, picture: Picture, game: Game) {
-  for vent in game.vents { picture.mark(edit frame, vent, "/\\", cinder) }
+  for surge in game.eruption.surges { picture.mark(edit frame, surge.vent, "/\\", cinder) }
 }
 
 // The brackets stand on either side of the tile, so that they don't hide it.
