@@ -2,11 +2,30 @@
 import ./game { Game }
 import ./grid { Tile, column_of, nearest_tile, row_of, tile_at }
 
-pub type App { pub readonly seed: u32, pub readonly game: Game, pub readonly cursor: Tile }
+const fast_ticks_per_beat = 4
+
+pub type App {
+  pub readonly seed: u32,
+  pub readonly game: Game,
+  pub readonly cursor: Tile,
+  pub is_paused: Bool = false,
+  pub is_fast: Bool = false,
+}
 
 pub fn App.new(seed: u32) -> App { App { seed, game: Game.new(seed), cursor: tile_at(20, 6) } }
 
 // The cursor stops at the edges of the map.
 pub fn App.move_cursor(edit self, across: Int, down: Int) {
   @cursor = nearest_tile(column_of(@cursor) + across, row_of(@cursor) + down)
+}
+
+pub fn App.is_running(self) -> Bool { not @is_paused and @game.outcome() is none }
+
+// Called at each beat of the real clock.
+pub fn App.beat(edit self) {
+  claim if old @is_paused { identical(self, old self) }
+
+  if not @is_running() { return }
+  ticks = if @is_fast { fast_ticks_per_beat } else { 1 }
+  for _ in 0..ticks { @game.advance() }
 }

@@ -8,7 +8,13 @@ import ./picture { Picture }
 // No house is red or orange, which are kept for lava.
 const house_paints = [rgb(0xffffff), rgb(0xbfe3ff), rgb(0xf3ecd0)]
 const timber = rgb(0xe8c48a)
+const hull = rgb(0xffe14d)
+const ash = rgb(0x0c0a0a)
 const cinder = rgb(0x40160c)
+const alarm = rgb(0xffd21f)
+
+const sparks = ["*'", "°*", "'°", "**"]
+const ticks_per_boat_step = 5
 
 pub fn draw(edit frame: Frame, game: Game, cursor: Tile) {
   picture = Picture.new(game.land, frame, cursor, game.tick)
@@ -20,13 +26,36 @@ pub fn draw(edit frame: Frame, game: Game, cursor: Tile) {
 
 fn draw_town(edit frame: Frame, picture: Picture, game: Game) {
   for dock in game.docks { picture.mark(edit frame, dock, "╥╥", timber) }
-  for home in game.homes.map(each => each.tile) {
-    picture.mark(edit frame, home, "▟▙", house_paints[home % house_paints.size])
+  for home in game.homes {
+    if home.is_standing {
+      picture.mark(edit frame, home.tile, "▟▙", house_paints[home.tile % house_paints.size])
+    } else {
+      picture.mark(edit frame, home.tile, "▖▗", ash)
+    }
+  }
+
+  // A boat sails out and back for as long as there's a way.
+  if game.passage is :open(route) {
+    leg = game.tick / ticks_per_boat_step % (2 * route.size)
+    picture.mark(edit frame, route[min(leg, 2 * route.size - 1 - leg)], "◥◤", hull)
   }
 }
 
+// The vent that's about to erupt flashes, and the one that's erupting throws sparks.
 fn draw_fissure(edit frame: Frame, picture: Picture, game: Game) {
   for surge in game.eruption.surges { picture.mark(edit frame, surge.vent, "/\\", cinder) }
+  match game.phase() {
+    :tremors(surge) => {
+      (column, row) = picture.place_of(surge.vent)
+      style = Style { color: alarm.color(), background: cinder.color(), bold: true }
+      frame.put(column - 1, row, "(!!)", Style { ..style, reverse: game.tick / 4 % 2 == 0 })
+    }
+    :erupting(surge) => {
+      (column, row) = picture.place_of(surge.vent)
+      picture.write(edit frame, (column, row - 1), sparks[game.tick / 2 % sparks.size], alarm)
+    }
+    :lull | :spent => {}
+  }
 }
 
 // The brackets stand on either side of the tile, so that they don't hide it.

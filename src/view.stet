@@ -1,8 +1,10 @@
 // What the screen shows, and what each key does.
 import extra/term_ui as ui
-import extra/tui { Key, Style }
+import extra/tui { Key }
 import ./app { App }
+import ./eruption { ticks_per_second }
 import ./map_view
+import ./status
 
 // A capital letter moves the cursor this many tiles.
 const leap = 5
@@ -16,11 +18,16 @@ table Direction | arrow: Key | letter: Char | capital: Char | columns: Int | row
 
 // This runs again after every key or timer, so the state changes only inside a handler.
 pub fn show(edit app: App) {
-  ui.label("HOLD THE HARBOR", style: Style { bold: true })
+  status.headline(app)
   ui.canvas((edit frame) => map_view.draw(edit frame, app.game, app.cursor))
-  cursor_keys(edit app)
-  if ui.is_pressed(:char('q'), help: "quit") { ui.quit() }
+  status.survey(app.game, app.cursor)
   ui.key_help()
+
+  cursor_keys(edit app)
+  if ui.is_pressed(:char(' '), help: "pause") { app.is_paused = not app.is_paused }
+  if ui.is_pressed(:char('f'), help: "fast") { app.is_fast = not app.is_fast }
+  if ui.is_pressed(:char('q'), help: "quit") { ui.quit() }
+  if app.is_running() and ui.every("beat", 1s / ticks_per_second) { app.beat() }
 }
 
 fn cursor_keys(edit app: App) {

@@ -19,6 +19,16 @@ fn Player.press(edit self, keys: Str) -> Text {
   @frame().text()
 }
 
+// Lets this many beats of the clock pass, and returns the text on the screen.
+fn Player.wait(edit self, beats: Int) -> Text {
+  for _ in 0..beats {
+    @session.advance(100ms)
+    _ = @frame()
+  }
+
+  @frame().text()
+}
+
 test "the map fills a terminal of any size" {
   (columns, rows) = each((80, 24), (131, 37), (50, 12))
   var player = Player.new((columns, rows))
@@ -30,7 +40,11 @@ test "the map fills a terminal of any size" {
 test "the map shows the town, the docks and the fissure" {
   var player = Player.new()
   screen = player.press("")
-  expect screen.count("▟▙") == 36 and screen.count("╥╥") == 3 and screen.count("/\\") == 5
+  expect screen.count("▟▙") == 36
+
+  // The boat is at one of the three docks, and one of the five vents is about to erupt.
+  expect screen.count("╥╥") == 2 and screen.count("◥◤") == 1
+  expect screen.count("/\\") == 4 and screen.count("(!!)") == 1
 }
 
 test "arrows and letters move the cursor, and it stops at the edge" {
@@ -46,4 +60,22 @@ test "arrows and letters move the cursor, and it stops at the edge" {
 test "a small terminal scrolls to keep the cursor in sight" {
   var player = Player.new((30, 10))
   expect player.press(each("WWAAAAAd", "SSSDDDDa")).contains("[▀▀]")
+}
+
+test "the game runs in real time, or four times as fast, until it's paused" {
+  var player = Player.new()
+  expect player.press("").contains("Tremors! Surge 1 of 5 in 5s")
+  expect player.wait(10).contains("in 4s") and player.app.game.tick == 10
+
+  _ = player.press("f")
+  expect player.wait(12).contains("to go") and player.app.game.tick == 58
+
+  expect player.press(" ").contains("PAUSED")
+  before = player.app.game
+  _ = player.wait(5)
+  expect player.app.game == before
+
+  _ = player.press("f ")
+  _ = player.wait(2)
+  expect player.app.game.tick == 60
 }

@@ -1,0 +1,120 @@
+// The lines of text above and below the map.
+import extra/term_ui as ui
+import extra/tui { Run, Style }
+import ./app { App }
+import ./cell { Cell, Heat, max_heat, meter }
+import ./eruption { ticks_per_second }
+import ./game { Game }
+import ./grid { Tile }
+import ./palette
+import ./picture { speckle }
+
+const good = Style { color: :green, bold: true }
+const caution = Style { color: :yellow, bold: true }
+const danger = Style { color: :red, bold: true }
+
+pub fn headline(app: App) {
+  game = app.game
+  ui.row(gap: 1, () => {
+    if app.is_paused {
+      ui.label(" PAUSED ", style: Style { reverse: true, bold: true })
+    } else {
+      ui.label(if app.is_fast { " FAST >>" } else { " HARBOR " }, style: Style { bold: true })
+    }
+
+    ui.label(seismograph(game), style: Style { color: :yellow })
+    ui.styled_text([forecast(game)], wraps: false, width: :fill)
+    ui.styled_text([harbor_report(game)], wraps: false)
+    ui.label(" Homes {game.homes_standing()}/{game.homes.size} ")
+  })
+}
+
+fn seconds_until(game: Game, tick: Int) -> Int { (tick - game.tick).ceil_div(ticks_per_second) }
+
+fn forecast(game: Game) -> Run {
+  count = game.eruption.surges.size
+  match game.phase() {
+    :lull => Run { text: "The fissure is quiet, for now" }
+    :tremors(surge) => Run {
+      text: "Tremors! Surge {surge.number} of {count} in {seconds_until(game, surge.start)}s",
+      style: caution,
+    }
+    :erupting(surge) => Run {
+      text: "Surge {surge.number} of {count}, {seconds_until(game, surge.end)}s to go",
+      style: danger,
+    }
+    :spent if game.outcome() is none => Run { text: "The last lava is cooling" }
+    :spent => Run { text: "The eruption is over" }
+  }
+}
+
+fn harbor_report(game: Game) -> Run {
+  match game.passage {
+    :open(_) => Run { text: "Channel open", style: good }
+    :blocked => Run { text: "Channel BLOCKED", style: danger }
+    :sealed => Run { text: "Channel SEALED", style: danger }
+  }
+}
+
+// The last couple of seconds of shaking, which builds up as a surge gets nearer.
+fn seismograph(game: Game) -> Text {
+  bars = "▁▂▃▄▅▆▇█".char_list()
+  var trace_line = ""
+  for age in reverse 0..10 {
+    tick = max(game.tick / 2 - age, 0) * 2
+    strength = match game.eruption.phase(tick) {
+      :lull | :spent => 1.3
+      :tremors(surge) => 8.0 - 0.04 * F64(surge.start - tick)
+      :erupting(_) => 4.0
+    }
+
+    trace_line.push_char(bars[(strength * speckle(tick, 0, 0)).to_int_clamped(0, bars.size - 1)])
+  }
+
+  trace_line
+}
+
+// Describes the tile under the cursor, beside a key to the colors.
+pub fn survey(game: Game, cursor: Tile) {
+  ui.row(gap: 1, () => {
+    ui.label(" {describe(game.land.cells[cursor])}", width: :fill)
+    ui.styled_text(color_key(), wraps: false)
+  })
+}
+
+fn meters(height: Int) -> Text { "{(F64(height) / F64(meter)).to_fixed(1)} m" }
+
+// Basalt erupts at about 1,150°C, and is solid by 800°C.
+fn celsius(heat: Heat) -> Int { 800 + 350 * heat / max_heat }
+
+fn describe(cell: Cell) -> Text {
+  (height, lava) = (meters(cell.surface().abs()), "{meters(cell.lava)} at {celsius(cell.heat)}°C")
+  match palette.material_of(cell) {
+    :water if cell.lava > 0 => "Water {height} deep, over lava"
+    :water => "Water {height} deep"
+    :lava => "Height {height}, lava {lava}"
+    :rock => "Height {height}, new rock {meters(cell.rock)}"
+    :soil if cell.earth > 0 => "Height {height}, barrier {meters(cell.earth)}"
+    :soil => "Height {height}"
+  }
+}
+
+fn color_key() -> List<Run> {
+  heights = List.filled_by(6, step => swatch(palette.height_color(step * 5 * meter)))
+  heats = List.filled_by(6, step => swatch(palette.heat_color(step * max_heat / 5)))
+  [Run { text: "low " }]
+    + heights
+    + [Run { text: " high  cool " }]
+    + heats
+    + [Run { text: " hot " }]
+}
+
+fn swatch(color: palette.Rgb) -> Run { Run { text: "█", style: Style { color: color.color() } } }
+
+test describe {
+  Cell { bedrock: -4200 }                            => "Water 4.2 m deep"
+  Cell { bedrock: -4200, lava: 200 }                 => "Water 4.0 m deep, over lava"
+  Cell { bedrock: 1000, lava: 2500, heat: max_heat } => "Height 3.5 m, lava 2.5 m at 1150°C"
+  Cell { bedrock: -1000, rock: 2500 }                => "Height 1.5 m, new rock 2.5 m"
+  Cell { bedrock: 1000, earth: 3000 }                => "Height 4.0 m, barrier 3.0 m"
+}
