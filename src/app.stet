@@ -1,13 +1,17 @@
 // The state of the interface around a game, and what the player can do to it.
-import ./game { Game }
+import ./game { Game, Order }
 import ./grid { Tile, column_of, nearest_tile, row_of, tile_at }
 
 const fast_ticks_per_beat = 4
+const notice_beats = 40
+
+pub data Notice { text: Text, beats_left: Size = notice_beats }
 
 pub type App {
   pub readonly seed: u32,
   pub readonly game: Game,
   pub readonly cursor: Tile,
+  pub readonly notice: Notice? = none,
   pub is_paused: Bool = false,
   pub is_fast: Bool = false,
 }
@@ -27,5 +31,19 @@ pub fn App.beat(edit self) {
 
   if not @is_running() { return }
   ticks = if @is_fast { fast_ticks_per_beat } else { 1 }
-  for _ in 0..ticks { @game.advance() }
+  @age_notice()
+  for _ in 0..ticks {
+    if @game.advance().last() is some(setback) { @notice = Notice { text: setback.message } }
+  }
+}
+
+fn App.age_notice(edit self) {
+  edit notice = @notice else return
+  if notice.beats_left > 1 { notice.beats_left -= 1 } else { @notice = none }
+}
+
+// Gives an order for the tile under the cursor, or says why it can't be done.
+pub fn App.give(edit self, order: Order) {
+  @notice = none
+  @game.give(order, @cursor) catch refusal { @notice = Notice { text: refusal.message } }
 }

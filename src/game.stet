@@ -1,10 +1,12 @@
 // One game, from the first tremor to the verdict. It knows nothing about the screen or the clock.
 import random
+import ./bulldozer { Bulldozer }
 import ./coast { Coast }
 import ./eruption { Eruption, Phase }
 import ./grid { Tile, tile_count }
 import ./harbor { Passage, is_free_of_rock, is_sailable }
 import ./land { Land }
+import ./orders { Refusal, Setback }
 
 const points_per_home = 100
 
@@ -18,6 +20,7 @@ pub type Game {
   pub readonly homes: List<Home>,
   pub readonly eruption: Eruption,
   pub readonly passage: Passage,
+  pub readonly bulldozer: Bulldozer = Bulldozer.new(),
   pub readonly tick: Size = 0,
 }
   // **The verdict on the harbor is true,** and is never left over from an earlier state of the
@@ -74,16 +77,44 @@ pub fn Game.score(self) -> Int {
   if @outcome() == some(:lost) { points / 4 } else { points }
 }
 
-// Runs one tick, unless the game is over.
-pub fn Game.advance(edit self) {
-  if @outcome() is not none { return }
+pub type Order = barrier | take_back
+
+// Fails with a Refusal if the order can't be carried out on that tile.
+pub fn Game.give(edit self, order: Order, tile: Tile) {
+  // Only time changes the land.
+  claim identical(@land, old @land) and @tick == old @tick
+
+  if @outcome() is not none { fail Refusal.game_over }
+  match order {
+    :barrier => {
+      if @homes.has(Home { tile, is_standing: true }) { fail Refusal.on_home }
+      if @eruption.surges.any(surge => surge.vent == tile) { fail Refusal.on_vent }
+      @bulldozer.order(@land, tile)
+    }
+    :take_back => {
+      if not @bulldozer.sites.has(tile) { fail Refusal.nothing_there }
+      @bulldozer.cancel(tile)
+    }
+  }
+}
+
+// Runs one tick, unless the game is over, and returns what went wrong for the town in it.
+pub fn Game.advance(edit self) -> List<Setback> {
+  var setbacks = List<Setback>()
+  if @outcome() is not none { return setbacks }
+
   if @phase() is :erupting(surge) { @land.erupt(surge.vent, surge.rate) }
   @land.flow()
+  @bulldozer.work(edit @land, edit setbacks)
   for edit home in @homes {
-    if @land.cells[home.tile].lava > 0 { home.is_standing = false }
+    if home.is_standing and @land.cells[home.tile].lava > 0 {
+      home.is_standing = false
+      setbacks.push(:home_burned)
+    }
   }
 
   @land.cool(List.filled(tile_count, u8(0)))
   @passage = harbor.passage(@land, @docks)
   @tick += 1
+  setbacks
 }

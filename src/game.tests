@@ -1,9 +1,9 @@
 fn Game.run(edit self, ticks: Int) {
-  for _ in 0..ticks { @advance() }
+  for _ in 0..ticks { _ = @advance() }
 }
 
 fn Game.finish(edit self) {
-  while @outcome() is none { @advance() }
+  while @outcome() is none { _ = @advance() }
 }
 
 // A plain with a vent in the top left corner, and a strip of sea far away along the bottom.
@@ -31,7 +31,7 @@ test "lava burns the homes that it reaches, and the rest score" {
 test "molten lava across the channel isn't a loss until it hardens, which ends the game" {
   var game = plain([400, 401])
   game.land.erupt(790, 30_000)
-  game.advance()
+  _ = game.advance()
   expect game.passage == :blocked and game.outcome() is none
 
   // The heap slumps into the sea on both sides.
@@ -43,6 +43,24 @@ test "molten lava across the channel isn't a loss until it hardens, which ends t
   expect game.outcome() == :lost and game.passage == :sealed and game.score() == 50
 
   ended = game
-  game.advance()
+  _ = game.advance()
+  expect game.give(each(Order.all), 500) fails :game_over
   expect game == ended
+}
+
+test "a barrier can't go on a home or a vent" {
+  var game = plain([400])
+  expect game.give(:barrier, 400) fails :on_home
+  expect game.give(:barrier, 0) fails :on_vent
+}
+
+test "a low barrier is overtopped, and a higher one saves the home behind it" {
+  lifts = each(1, 2)
+  var game = plain([5])
+  for _ in 0..lifts {
+    for tile in [4, 45, 6] { game.give(:barrier, tile) }
+  }
+
+  game.finish()
+  expect game.homes[0].is_standing == (lifts == 2)
 }

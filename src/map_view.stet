@@ -8,6 +8,7 @@ import ./picture { Picture }
 // No house is red or orange, which are kept for lava.
 const house_paints = [rgb(0xffffff), rgb(0xbfe3ff), rgb(0xf3ecd0)]
 const timber = rgb(0xe8c48a)
+const survey_stake = rgb(0xfff4dc)
 const hull = rgb(0xffe14d)
 const ash = rgb(0x0c0a0a)
 const cinder = rgb(0x40160c)
@@ -21,6 +22,7 @@ pub fn draw(edit frame: Frame, game: Game, cursor: Tile) {
   picture.paint(edit frame)
   draw_town(edit frame, picture, game)
   draw_fissure(edit frame, picture, game)
+  draw_barrier_sites(edit frame, picture, game)
   draw_cursor(edit frame, picture, cursor)
 }
 
@@ -55,6 +57,18 @@ fn draw_fissure(edit frame: Frame, picture: Picture, game: Game) {
       picture.write(edit frame, (column, row - 1), sparks[game.tick / 2 % sparks.size], alarm)
     }
     :lull | :spent => {}
+  }
+}
+
+// Each site shows how many lifts it's waiting for, and the bulldozer is at the first.
+fn draw_barrier_sites(edit frame: Frame, picture: Picture, game: Game) {
+  sites = game.bulldozer.sites
+  for site in sites {
+    picture.mark(edit frame, site, "+{sites.count(each => each == site)}", survey_stake)
+  }
+
+  if sites.first() is some(site) {
+    picture.mark(edit frame, site, if game.tick / 3 % 2 == 0 { "▚" } else { "▞" }, alarm)
   }
 }
 

@@ -37,6 +37,7 @@ const land_scale = [
   (28 * meter, 0xd9d9d6),
 ]
 
+const barrier_scale = [(3 * meter, 0x7a5230), (9 * meter, 0xc49a62)]
 const rock_scale = [(0, 0x2a282e), (12 * meter, 0x4f4a57), (30 * meter, 0x8f8899)]
 
 const heat_scale = [
@@ -61,11 +62,14 @@ pub fn height_color(height: Int) -> Rgb {
 pub fn heat_color(heat: Heat) -> Rgb { on_scale(heat_scale, heat) }
 
 // What's on top of a tile.
-pub type Material = water | lava | rock | soil
+pub type Material = water | lava | rock | barrier | soil
 
 pub fn material_of(cell: Cell) -> Material {
   if cell.is_open_water() { return :water }
-  if cell.lava > 0 { :lava } else if cell.rock > 0 { :rock } else { :soil }
+  if cell.lava > 0 { return :lava }
+
+  // A barrier shows for as long as it makes up more of the tile than hardened lava does.
+  if cell.earth > cell.rock { :barrier } else if cell.rock > 0 { :rock } else { :soil }
 }
 
 pub fn color_of(cell: Cell) -> Rgb {
@@ -74,6 +78,7 @@ pub fn color_of(cell: Cell) -> Rgb {
     :water if cell.lava > 0 => height_color(cell.surface()).mixed(heat_color(cell.heat), 0.25)
     :water | :soil => height_color(cell.surface())
     :lava => heat_color(cell.heat)
+    :barrier => on_scale(barrier_scale, cell.earth)
     :rock => on_scale(rock_scale, cell.surface())
   }
 }
@@ -85,10 +90,12 @@ test "higher ground and hotter lava are brighter" {
 }
 
 test material_of {
-  Cell { bedrock: -1 }                  => :water
-  Cell { bedrock: -9, lava: 8 }         => :water
-  Cell { bedrock: -9, lava: 9 }         => :lava
-  Cell { bedrock: -9, rock: 9 }         => :rock
-  Cell { bedrock: 0, rock: 5, lava: 1 } => :lava
-  Cell { bedrock: 0 }                   => :soil
+  Cell { bedrock: -1 }                   => :water
+  Cell { bedrock: -9, lava: 8 }          => :water
+  Cell { bedrock: -9, lava: 9 }          => :lava
+  Cell { bedrock: -9, rock: 9 }          => :rock
+  Cell { bedrock: 0, rock: 5, lava: 1 }  => :lava
+  Cell { bedrock: 0, earth: 5, rock: 4 } => :barrier
+  Cell { bedrock: 0, earth: 5, rock: 5 } => :rock
+  Cell { bedrock: 0 }                    => :soil
 }

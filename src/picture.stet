@@ -59,7 +59,7 @@ fn Picture.pixel(self, x: Int, y: Int) -> Rgb {
     (@looks[nearest_tile(column + 1, row + 1)], right * below),
   ]
 
-  var weights = [0.0; 4], colors = [palette.rgb(0); 4], strongest = Material.water
+  var weights = [0.0; 5], colors = [palette.rgb(0); 5], strongest = Material.water
   for (look, weight) in corners {
     if weight <= 0.0 { continue }
     slot = Int(look.material)
@@ -75,7 +75,7 @@ fn Picture.grain(self, material: Material, x: Int, y: Int) -> F64 {
   match material {
     :water => 0.96 + 0.08 * speckle(x / 3, y, 0)
     :soil => 0.97 + 0.06 * speckle(x, y, 0)
-    :rock => 0.9 + 0.2 * speckle(x, y, 0)
+    :rock | :barrier => 0.9 + 0.2 * speckle(x, y, 0)
     :lava => 0.86 + 0.2 * speckle(x, y, (@tick + x + 3 * y) / 5)
   }
 }

@@ -74,6 +74,15 @@ fn seismograph(game: Game) -> Text {
   trace_line
 }
 
+// What the crews have left to work with, and the latest news.
+pub fn crews(app: App) {
+  game = app.game
+  ui.row(gap: 2, () => {
+    ui.label(" To build {game.bulldozer.sites.size}")
+    if app.notice is some(notice) { ui.label(notice.text, style: caution, width: :fill) }
+  })
+}
+
 // Describes the tile under the cursor, beside a key to the colors.
 pub fn survey(game: Game, cursor: Tile) {
   ui.row(gap: 1, () => {
@@ -94,7 +103,7 @@ fn describe(cell: Cell) -> Text {
     :water => "Water {height} deep"
     :lava => "Height {height}, lava {lava}"
     :rock => "Height {height}, new rock {meters(cell.rock)}"
-    :soil if cell.earth > 0 => "Height {height}, barrier {meters(cell.earth)}"
+    :barrier => "Height {height}, barrier {meters(cell.earth)}"
     :soil => "Height {height}"
   }
 }

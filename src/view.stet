@@ -21,9 +21,12 @@ pub fn show(edit app: App) {
   status.headline(app)
   ui.canvas((edit frame) => map_view.draw(edit frame, app.game, app.cursor))
   status.survey(app.game, app.cursor)
+  status.crews(app)
   ui.key_help()
 
   cursor_keys(edit app)
+  if ui.is_pressed(:char('b'), help: "barrier") { app.give(:barrier) }
+  if ui.is_pressed(:char('x'), help: "remove") { app.give(:take_back) }
   if ui.is_pressed(:char(' '), help: "pause") { app.is_paused = not app.is_paused }
   if ui.is_pressed(:char('f'), help: "fast") { app.is_fast = not app.is_fast }
   if ui.is_pressed(:char('q'), help: "quit") { ui.quit() }

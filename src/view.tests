@@ -79,3 +79,20 @@ test "the game runs in real time, or four times as fast, until it's paused" {
   _ = player.wait(2)
   expect player.app.game.tick == 60
 }
+
+test "barriers can be ordered in a pause, and are built once time runs" {
+  var player = Player.new()
+  expect player.press(" WAbsbbsbx").contains("To build 3")
+  screen = player.wait(40)
+  expect screen.contains("To build 3") and screen.contains("+2")
+
+  _ = player.press("ww f")
+  expect player.wait(10).contains("barrier 3.0 m")
+}
+
+test "a refused order says why, for a few seconds" {
+  var player = Player.new()
+  expect player.press("DDDDb").contains("dry land")
+  expect player.wait(39).contains("dry land")
+  expect not player.wait(1).contains("dry land")
+}
