@@ -3,8 +3,9 @@ import random
 import ./bulldozer { Bulldozer }
 import ./coast { Coast }
 import ./eruption { Eruption, Phase }
-import ./grid { Tile, tile_count }
+import ./grid { Tile }
 import ./harbor { Passage, is_free_of_rock, is_sailable }
+import ./hoses { Hoses }
 import ./land { Land }
 import ./orders { Refusal, Setback }
 
@@ -21,6 +22,7 @@ pub type Game {
   pub readonly eruption: Eruption,
   pub readonly passage: Passage,
   pub readonly bulldozer: Bulldozer = Bulldozer.new(),
+  pub readonly hoses: Hoses = Hoses.new(),
   pub readonly tick: Size = 0,
 }
   // **The verdict on the harbor is true,** and is never left over from an earlier state of the
@@ -77,7 +79,7 @@ pub fn Game.score(self) -> Int {
   if @outcome() == some(:lost) { points / 4 } else { points }
 }
 
-pub type Order = barrier | take_back
+pub type Order = barrier | hose | pump | take_back
 
 // Fails with a Refusal if the order can't be carried out on that tile.
 pub fn Game.give(edit self, order: Order, tile: Tile) {
@@ -91,10 +93,10 @@ pub fn Game.give(edit self, order: Order, tile: Tile) {
       if @eruption.surges.any(surge => surge.vent == tile) { fail Refusal.on_vent }
       @bulldozer.order(@land, tile)
     }
-    :take_back => {
-      if not @bulldozer.sites.has(tile) { fail Refusal.nothing_there }
-      @bulldozer.cancel(tile)
-    }
+    :hose => @hoses.lay(@land, tile)
+    :pump => @hoses.switch_pump(tile)
+    :take_back if @bulldozer.sites.has(tile) => @bulldozer.cancel(tile)
+    :take_back => @hoses.take_up(tile)
   }
 }
 
@@ -113,7 +115,8 @@ pub fn Game.advance(edit self) -> List<Setback> {
     }
   }
 
-  @land.cool(List.filled(tile_count, u8(0)))
+  spray = @hoses.work(@land, edit setbacks)
+  @land.cool(spray)
   @passage = harbor.passage(@land, @docks)
   @tick += 1
   setbacks

@@ -1,3 +1,5 @@
+import ./grid { tile_count }
+
 fn Game.run(edit self, ticks: Int) {
   for _ in 0..ticks { _ = @advance() }
 }

@@ -7,10 +7,17 @@ pub table Refusal | message: Str {
   on_home         | "There's a home there."
   on_vent         | "Nothing can plug a vent."
   high_enough     | "A barrier can't go any higher."
-  nothing_there   | "There's no order here to take back."
+  has_nozzle      | "A hose already ends there."
+  no_way_to_shore | "Lava cuts that off from the shore."
+  out_of_hose     | "Not enough hose. Take one up with x."
+  no_hose         | "A pump needs a hose. Lay one with h."
+  out_of_pumps    | "Every pump is busy. Free one with p."
+  nothing_there   | "There's no hose or order there."
 }
 
 pub table Setback | message: Str {
   home_burned     | "Lava has taken a home."
-  site_overrun    | "Lava got to a barrier before the bulldozer."
+  hose_burned     | "Lava has burned a hose short."
+  hose_lost       | "A hose is lost. Its pump is free."
+  site_overrun    | "Lava has overrun a barrier site."
 }

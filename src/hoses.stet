@@ -1,0 +1,159 @@
+// The hoses that carry seawater from the shore, and the few pumps that drive them.
+import ./cell { Jets }
+import ./grid { Tile, are_adjacent, column_of, row_of, tile_count }
+import ./land { Land }
+import ./orders { Refusal, Setback }
+import ./paths
+
+pub const pump_count = 3
+
+// How many tiles of land the town's hose can cover at one time.
+pub const hose_stock = 24
+
+const ticks_per_length = 5
+
+// A hose's path runs from its intake, in the water, to its nozzle.
+type HosePath = List<Tile> where it.size >= 2
+
+// The first `laid` tiles of the path have hose on them so far.
+pub data Hose { path: HosePath, laid: Size = 1, has_pump: Bool = false }
+
+pub fn Hose.nozzle(self) -> Tile { @path[@path.size - 1] }
+
+pub fn Hose.is_laid(self) -> Bool { @laid >= @path.size }
+
+pub fn Hose.is_spraying(self) -> Bool { @has_pump and @is_laid() }
+
+// A jet covers a rough circle, two tiles out from its nozzle.
+pub fn is_in_reach(nozzle: Tile, tile: Tile) -> Bool {
+  (across, down) = (column_of(tile) - column_of(nozzle), row_of(tile) - row_of(nozzle))
+  across * across + down * down <= 5
+}
+
+spec fn is_joined(path: [Tile]) -> Bool {
+  every i in 1..path.size { are_adjacent(path[i - 1], path[i]) }
+}
+
+// Whether the intake is under water, and no lava lies on the rest of the hose.
+spec fn is_sound(hose: Hose, land: Land) -> Bool {
+  land.cells[hose.path[0]].surface() < 0
+    and every i in 1..hose.path.size { land.cells[hose.path[i]].lava == 0 }
+}
+
+// `progress` is how many ticks the crew has spent on the next length of hose.
+pub type Hoses { pub readonly lines: List<Hose> = [], progress: Size = 0 }
+  // **There are only so many pumps,** and only so much hose.
+  claim @lines.count(hose => hose.has_pump) <= pump_count
+  claim @lines.sum(hose => hose.path.size - 1) <= hose_stock
+  // **No hose has a gap in it.**
+  claim every hose in @lines { is_joined(hose.path) }
+
+pub fn Hoses.new() -> Hoses { Hoses {} }
+
+pub fn Hoses.free_pumps(self) -> Int { pump_count - @lines.count(hose => hose.has_pump) }
+
+pub fn Hoses.free_length(self) -> Int { hose_stock - @lines.sum(hose => hose.path.size - 1) }
+
+// Orders a hose to this tile from the nearest water, by a way that keeps off molten lava.
+pub fn Hoses.lay(edit self, land: Land, nozzle: Tile) {
+  if land.cells[nozzle].is_open_water() { fail Refusal.in_water }
+  if land.cells[nozzle].lava > 0 { fail Refusal.on_lava }
+  if @lines.any(hose => hose.nozzle() == nozzle) { fail Refusal.has_nozzle }
+
+  is_water = paths.mask(tile => land.cells[tile].is_open_water())
+  is_clear = paths.mask(tile => is_water[tile] or land.cells[tile].lava == 0)
+  way = paths.shortest([nozzle], is_clear, is_water) else fail Refusal.no_way_to_shore
+  if way.size - 1 > @free_length() { fail Refusal.out_of_hose }
+  @lines.push(Hose { path: way.reversed() })
+}
+
+// Where hoses overlap, an order goes to one that ends on the tile, and then to one with a pump.
+fn Hoses.index_at(self, tile: Tile) -> Size? {
+  index =
+    try @lines.find_max_by(hose => (hose.path.has(tile), hose.nozzle() == tile, hose.has_pump))
+  if @lines[index].path.has(tile) { index } else { none }
+}
+
+// Puts a free pump on the hose at this tile, or frees the one that it has.
+pub fn Hoses.switch_pump(edit self, tile: Tile) {
+  index = @index_at(tile) else fail Refusal.no_hose
+  if not @lines[index].has_pump and @free_pumps() == 0 { fail Refusal.out_of_pumps }
+  @lines[index].has_pump = not @lines[index].has_pump
+}
+
+// Puts the hose at this tile back in store, with its pump.
+pub fn Hoses.take_up(edit self, tile: Tile) {
+  index = @index_at(tile) else fail Refusal.nothing_there
+  @lines.remove(index)
+}
+
+// Returns what the lava has left of a hose. Its crew falls back to the last tile before the lava.
+fn remains_of(hose: Hose, land: Land) -> Hose? {
+  claim if result is some(rest) {
+    is_sound(rest, land) and rest.path.is_prefix_of(hose.path) and rest.has_pump == hose.has_pump
+  }
+
+  claim if is_sound(hose, land) { result == some(hose) }
+
+  if not land.cells[hose.path[0]].is_open_water() { return none }
+  burned = hose.path[1..].find_where(tile => land.cells[tile].lava > 0) else return hose
+  if burned == 0 { return none }
+  Hose { ..hose, path: hose.path[..=burned], laid: min(hose.laid, burned + 1) }
+}
+
+fn Hoses.take_damage(edit self, land: Land, edit setbacks: List<Setback>) {
+  claim every hose in @lines { is_sound(hose, land) }
+
+  var kept = List<Hose>()
+  for at, hose in @lines {
+    invariant kept.count(each => each.has_pump) <= @lines[..at].count(each => each.has_pump)
+    invariant kept.sum(each => each.path.size - 1) <= @lines[..at].sum(each => each.path.size - 1)
+    invariant every each in kept { is_joined(each.path) and is_sound(each, land) }
+
+    rest = remains_of(hose, land) else {
+      setbacks.push(:hose_lost)
+      continue
+    }
+
+    if rest != hose { setbacks.push(:hose_burned) }
+    kept.push(rest)
+  }
+
+  @lines = kept
+}
+
+// One crew lays the hoses, in the order that they were asked for.
+fn Hoses.unroll(edit self) {
+  index = @lines.find_where(hose => not hose.is_laid()) else {
+    @progress = 0
+    return
+  }
+
+  @progress = (@progress + 1) % ticks_per_length
+  if @progress == 0 { @lines[index].laid += 1 }
+}
+
+// Returns how many hoses are spraying each tile.
+pub fn Hoses.spray(self) -> List<Jets> {
+  nozzles = @lines.filter(hose => hose.is_spraying()).map(hose => hose.nozzle())
+  List.filled_by(tile_count, tile => Jets(nozzles.count(nozzle => is_in_reach(nozzle, tile))))
+}
+
+// Works for a tick, and returns how many hoses are spraying each tile.
+pub fn Hoses.work(edit self, land: Land, edit setbacks: List<Setback>) -> List<Jets> {
+  // **Water only comes through a sound hose that has a pump.**
+  claim every tile: Tile {
+    if result[tile] > 0 {
+      any hose in @lines {
+        hose.has_pump
+          and hose.laid >= hose.path.size
+          and is_sound(hose, land)
+          and is_in_reach(hose.nozzle(), tile)
+      }
+    }
+  }
+
+  @unroll()
+  @take_damage(land, edit setbacks)
+  @spray()
+}
