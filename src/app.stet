@@ -23,6 +23,12 @@ pub fn App.move_cursor(edit self, across: Int, down: Int) {
   @cursor = nearest_tile(column_of(@cursor) + across, row_of(@cursor) + down)
 }
 
+// Takes the cursor round the nozzles, in reading order.
+pub fn App.visit_next_nozzle(edit self) {
+  nozzles = @game.hoses.lines.map(hose => hose.nozzle())
+  @cursor = nozzles.min_by(nozzle => (nozzle <= @cursor, nozzle)) else return
+}
+
 pub fn App.is_running(self) -> Bool { not @is_paused and @game.outcome() is none }
 
 // Called at each beat of the real clock.

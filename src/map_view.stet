@@ -2,6 +2,7 @@
 import extra/tui { Frame, Style }
 import ./game { Game }
 import ./grid { Tile }
+import ./hose_view
 import ./palette { rgb }
 import ./picture { Picture }
 
@@ -20,8 +21,11 @@ const ticks_per_boat_step = 5
 pub fn draw(edit frame: Frame, game: Game, cursor: Tile) {
   picture = Picture.new(game.land, frame, cursor, game.tick)
   picture.paint(edit frame)
+  hose_view.draw_spray(edit frame, picture, game)
+  hose_view.draw_reach(edit frame, picture, game, cursor)
   draw_town(edit frame, picture, game)
   draw_fissure(edit frame, picture, game)
+  hose_view.draw_hoses(edit frame, picture, game)
   draw_barrier_sites(edit frame, picture, game)
   draw_cursor(edit frame, picture, cursor)
 }

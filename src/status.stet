@@ -78,9 +78,33 @@ fn seismograph(game: Game) -> Text {
 pub fn crews(app: App) {
   game = app.game
   ui.row(gap: 2, () => {
-    ui.label(" To build {game.bulldozer.sites.size}")
+    ui.label(" Free pumps {game.hoses.free_pumps()}")
+    ui.label("Hose {game.hoses.free_length()}")
+    ui.label("To build {game.bulldozer.sites.size}")
     if app.notice is some(notice) { ui.label(notice.text, style: caution, width: :fill) }
   })
+}
+
+const main_keys = [
+  ("arrows", "move"),
+  ("b", "barrier"),
+  ("h", "hose"),
+  ("p", "pump"),
+  ("x", "remove"),
+  ("space", "pause"),
+  ("f", "fast"),
+  ("q", "quit"),
+]
+
+// Unlike `ui.key_help`, this never wraps, which would take rows from the map.
+pub fn keys() {
+  var runs = List<Run>()
+  for (key, action) in main_keys {
+    runs.push(Run { text: " {key} ", style: Style { bold: true } })
+    runs.push(Run { text: "{action} ", style: Style { dim: true } })
+  }
+
+  ui.styled_text(runs, wraps: false)
 }
 
 // Describes the tile under the cursor, beside a key to the colors.

@@ -22,14 +22,17 @@ pub fn show(edit app: App) {
   ui.canvas((edit frame) => map_view.draw(edit frame, app.game, app.cursor))
   status.survey(app.game, app.cursor)
   status.crews(app)
-  ui.key_help()
+  status.keys()
 
   cursor_keys(edit app)
-  if ui.is_pressed(:char('b'), help: "barrier") { app.give(:barrier) }
-  if ui.is_pressed(:char('x'), help: "remove") { app.give(:take_back) }
-  if ui.is_pressed(:char(' '), help: "pause") { app.is_paused = not app.is_paused }
-  if ui.is_pressed(:char('f'), help: "fast") { app.is_fast = not app.is_fast }
-  if ui.is_pressed(:char('q'), help: "quit") { ui.quit() }
+  if ui.is_pressed(:char('b')) { app.give(:barrier) }
+  if ui.is_pressed(:char('h')) { app.give(:hose) }
+  if ui.is_pressed(:char('p')) { app.give(:pump) }
+  if ui.is_pressed(:tab) { app.visit_next_nozzle() }
+  if ui.is_pressed(:char('x')) { app.give(:take_back) }
+  if ui.is_pressed(:char(' ')) { app.is_paused = not app.is_paused }
+  if ui.is_pressed(:char('f')) { app.is_fast = not app.is_fast }
+  if ui.is_pressed(:char('q')) { ui.quit() }
   if app.is_running() and ui.every("beat", 1s / ticks_per_second) { app.beat() }
 }
 

@@ -96,3 +96,23 @@ test "a refused order says why, for a few seconds" {
   expect player.wait(39).contains("dry land")
   expect not player.wait(1).contains("dry land")
 }
+
+test "a hose is laid to the cursor, and sprays when it has a pump" {
+  var player = Player.new()
+  expect player.press("p").contains("A pump needs a hose")
+  screen = player.press("DSwh")
+  expect screen.contains("[H○]") and screen.contains("Free pumps 3  Hose 20")
+  expect not screen.contains("┃")
+  expect player.press("p").contains("[P●]")
+  expect player.wait(20).contains("┃") and player.app.game.hoses.spray().sum() == 21
+  expect player.press("x").contains("Free pumps 3  Hose 24")
+}
+
+test "Tab goes round the nozzles" {
+  var player = Player.new()
+  _ = player.press("\tShddhW")
+  for column in [20, 22, 20] {
+    _ = player.press("\t")
+    expect player.app.cursor == tile_at(column, 11)
+  }
+}
