@@ -7,11 +7,14 @@ const notice_beats = 40
 
 pub data Notice { text: Text, beats_left: Size = notice_beats }
 
+pub type Dialog = briefing | quitting | verdict
+
 pub type App {
   pub readonly seed: u32,
   pub readonly game: Game,
   pub readonly cursor: Tile,
   pub readonly notice: Notice? = none,
+  pub dialog: Dialog? = none,
   pub is_paused: Bool = false,
   pub is_fast: Bool = false,
 }
@@ -29,11 +32,13 @@ pub fn App.visit_next_nozzle(edit self) {
   @cursor = nozzles.min_by(nozzle => (nozzle <= @cursor, nozzle)) else return
 }
 
-pub fn App.is_running(self) -> Bool { not @is_paused and @game.outcome() is none }
+pub fn App.is_running(self) -> Bool {
+  not @is_paused and @dialog is none and @game.outcome() is none
+}
 
 // Called at each beat of the real clock.
 pub fn App.beat(edit self) {
-  claim if old @is_paused { identical(self, old self) }
+  claim if old @is_paused or old @dialog is not none { identical(self, old self) }
 
   if not @is_running() { return }
   ticks = if @is_fast { fast_ticks_per_beat } else { 1 }
@@ -41,6 +46,8 @@ pub fn App.beat(edit self) {
   for _ in 0..ticks {
     if @game.advance().last() is some(setback) { @notice = Notice { text: setback.message } }
   }
+
+  if @game.outcome() is not none { (@dialog, @notice) = (:verdict, none) }
 }
 
 fn App.age_notice(edit self) {

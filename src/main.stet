@@ -39,6 +39,7 @@ fn run_on_screen(edit app: App) -> ui.Ending {
 fn main() -> u8 {
   options = cli.read<Options>("hold-the-harbor") catch e { return cli.report(e) }
   var app = App.new(options.seed else u32(Random.below(random_seeds)))
+  app.dialog = :briefing
   ending = run_on_screen(edit app) catch e {
     return io.report(1, "hold-the-harbor: can't use the terminal: {e}")
   }

@@ -13,10 +13,22 @@ with Env = FakeEnv.new(),
 test "q quits, and the terminal is put back" {
   // If the q were lost, the program would rightly keep running.
   run_as_written()
-  Stdin.after(1s, "d")
-  Stdin.after(2s, "q")
+  Stdin.after(1s, "\r")
+  Stdin.after(2s, "qy")
   expect main() == 0 and Terminal.mode is :normal
   expect Stdout.out.contains("Surge 1 of 5")
+}
+
+test "--seed picks the coast" {
+  run_as_written()
+  Env.arguments = ["--seed", "4294967295"]
+  Stdin.after(1s, "qy")
+  expect main() == 0 and Stdout.out.contains("coast 4294967295")
+}
+
+test "a seed that isn't a number in range is refused" {
+  Env.arguments = ["--seed", each("-1", "4294967296", "lava")]
+  expect main() == 2
 }
 
 test "Ctrl-C isn't a success" {

@@ -93,13 +93,16 @@ const main_keys = [
   ("x", "remove"),
   ("space", "pause"),
   ("f", "fast"),
-  ("q", "quit"),
+  ("?", "help"),
 ]
 
+const final_keys = [("arrows", "move"), ("r", "retry"), ("n", "new coast"), ("q", "quit")]
+
 // Unlike `ui.key_help`, this never wraps, which would take rows from the map.
-pub fn keys() {
+pub fn keys(game: Game) {
+  shown = if game.outcome() is none { main_keys[..] } else { final_keys[..] }
   var runs = List<Run>()
-  for (key, action) in main_keys {
+  for (key, action) in shown {
     runs.push(Run { text: " {key} ", style: Style { bold: true } })
     runs.push(Run { text: "{action} ", style: Style { dim: true } })
   }

@@ -2,6 +2,7 @@
 import extra/term_ui as ui
 import extra/tui { Key }
 import ./app { App }
+import ./dialogs
 import ./eruption { ticks_per_second }
 import ./map_view
 import ./status
@@ -22,7 +23,7 @@ pub fn show(edit app: App) {
   ui.canvas((edit frame) => map_view.draw(edit frame, app.game, app.cursor))
   status.survey(app.game, app.cursor)
   status.crews(app)
-  status.keys()
+  status.keys(app.game)
 
   cursor_keys(edit app)
   if ui.is_pressed(:char('b')) { app.give(:barrier) }
@@ -32,8 +33,15 @@ pub fn show(edit app: App) {
   if ui.is_pressed(:char('x')) { app.give(:take_back) }
   if ui.is_pressed(:char(' ')) { app.is_paused = not app.is_paused }
   if ui.is_pressed(:char('f')) { app.is_fast = not app.is_fast }
-  if ui.is_pressed(:char('q')) { ui.quit() }
+  if ui.is_pressed(:char('?')) { app.dialog = :briefing }
+  if app.game.outcome() is not none {
+    dialogs.after_game_keys(edit app)
+  } else if ui.is_pressed(:char('q')) {
+    app.dialog = :quitting
+  }
+
   if app.is_running() and ui.every("beat", 1s / ticks_per_second) { app.beat() }
+  dialogs.show(edit app)
 }
 
 fn cursor_keys(edit app: App) {

@@ -1,0 +1,96 @@
+// The boxes that cover the map. The game stands still while one is open.
+import extra/term_ui as ui
+import extra/tui { Run, Style }
+import ./app { App }
+
+const bold = Style { bold: true }
+
+const story = "A fissure has opened above the town. If boats can still get from the docks ╥╥ to "
+  + "the sea when its last lava has cooled, the town survives. Each home ▟▙ that's left scores."
+
+const advice =
+  "Lava runs downhill, and ponds behind whatever stops it. Sprayed lava hardens into a "
+    + "ridge that steers the next surge, for better or worse. Watch the vent that flashes (!!)."
+
+const key_guide = [
+  ("arrows, wasd", "move the cursor, five tiles with Shift"),
+  ("b", "order a 3 m barrier, up to three times on a tile"),
+  ("h", "lay a hose from the nearest shore to here"),
+  ("p", "put a pump on this hose, or free its pump"),
+  ("x", "take up this hose, or cancel this barrier order"),
+  ("tab", "go to the next nozzle"),
+  ("space", "pause, and go on giving orders"),
+  ("f  ?  q", "fast forward, this page, quit"),
+]
+
+pub fn show(edit app: App) {
+  dialog = app.dialog else return
+  match dialog {
+    :briefing => briefing(edit app)
+    :quitting => quitting(edit app)
+    :verdict => verdict(edit app)
+  }
+}
+
+fn briefing(edit app: App) {
+  ui.dialog(
+    "briefing",
+    "HOLD THE HARBOR",
+    width: :fixed(74),
+    () => ui.column(gap: 1, padding: (1, 0), () => {
+      ui.text(story)
+      ui.text(advice)
+      ui.column(
+        () => for (key, action) in key_guide {
+          ui.styled_text([Run { text: key.pad_end(14), style: bold }, Run { text: action }])
+        }
+      )
+      ui.label("Press Enter to play coast {app.seed}", style: bold, align: :center)
+
+      if ui.is_pressed(:enter)
+          or ui.is_pressed(:escape)
+          or ui.is_pressed(:char(' '))
+          or ui.is_pressed(:char('?')) {
+        app.dialog = none
+      }
+
+      if ui.is_pressed(:char('q')) { app.dialog = :quitting }
+    }),
+  )
+}
+
+// Q is next to the keys that move the cursor, so it asks first.
+fn quitting(edit app: App) {
+  ui.dialog("quitting", "Leave the island?", width: :fixed(30), () => {
+    ui.label("y quit   n stay", align: :center)
+    if ui.is_pressed(:char('y')) { ui.quit() }
+    if ui.is_pressed(:char('n')) or ui.is_pressed(:escape) { app.dialog = none }
+  })
+}
+
+fn verdict(edit app: App) {
+  outcome = app.game.outcome() else panic("a verdict follows the end of a game")
+  (title, summary) = match outcome {
+    :held => ("THE HARBOR HOLDS", "The eruption is over, and the boats put out to sea.")
+    :lost => ("THE HARBOR IS LOST", "No open water leads from the docks to the sea.")
+  }
+
+  ui.dialog("verdict", title, width: :fixed(60), () => ui.column(gap: 1, padding: (1, 1), () => {
+    ui.text(summary, align: :center)
+    ui.text(
+      "Homes saved {app.game.homes_standing()} of {app.game.homes.size}   Score {app.game.score()}",
+      style: bold,
+      align: :center,
+    )
+    ui.text("r retry coast {app.seed}   n new coast   esc map   q quit", align: :center)
+
+    if ui.is_pressed(:escape) { app.dialog = none }
+    after_game_keys(edit app)
+  }))
+}
+
+pub fn after_game_keys(edit app: App) {
+  if ui.is_pressed(:char('r')) { app = App.new(app.seed) }
+  if ui.is_pressed(:char('n')) { app = App.new(app.seed +% 1) }
+  if ui.is_pressed(:char('q')) { ui.quit() }
+}
