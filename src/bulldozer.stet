@@ -7,7 +7,7 @@ import ./orders { Refusal, Setback }
 // Each order raises one tile by this much.
 const lift = 3 * meter
 const max_barrier = 3 * lift
-const ticks_per_lift = 30
+const ticks_per_lift = 60
 
 // `progress` is how many ticks it has spent on the first of its sites.
 pub type Bulldozer { pub readonly sites: List<Tile> = [], progress: Size = 0 }

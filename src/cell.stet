@@ -26,7 +26,7 @@ const hot_strength = 900_000
 const strength_per_lost_heat = 450
 
 // The higher this is, the slower all lava runs.
-const viscosity = 160_000_000
+const viscosity = 140_000_000
 
 // Returns how much lava runs from one tile to the next in a tick.
 pub fn outflow(from: Cell, to: Cell) -> Size {
@@ -59,10 +59,10 @@ pub fn Cell.add_lava(edit self, amount: Size, heat: Heat) {
 // What each of these takes from a tile in a tick, in heat times millimeters.
 const air_chill = 30_000
 const sea_chill = 90_000
-const jet_chill = 400_000
+const jet_chill = 240_000
 
 // Even the deepest pool loses this much heat in a tick, so every eruption comes to an end.
-const least_heat_loss = 14
+const least_heat_loss = 13
 
 // Thin lava cools faster than deep lava.
 fn Cell.heat_loss(self, jets: Jets) -> Size {

@@ -1,4 +1,4 @@
-// The timetable of an eruption: a surge from each vent in turn, with tremors before each.
+// The timetable of an eruption: surges from the vents in turn, with tremors before each.
 import random
 import ./grid { Tile }
 
@@ -12,20 +12,21 @@ pub data Surge { number: Size, vent: Tile, start: Int, end: Int, rate: Size }
 
 pub type Phase = lull | tremors(Surge) | erupting(Surge) | spent
 
-pub type Eruption { pub readonly surges: List<Surge> }
+pub data Eruption { surges: List<Surge> }
 
-// The first surge comes from the middle vent, above the harbor mouth. The others come in any order,
-// and each is stronger than the last.
+// The first and last surges come from the middle vent, above the harbor mouth. The others come in
+// any order, and each is stronger than the one before.
 pub fn Eruption.new(vents: [Tile], edit rng: random.Rng) -> Eruption {
   var order = copy vents
   order.swap(0, vents.size / 2)
   rng.shuffle(edit order[1..])
+  order.push(order[0])
 
   var surges = List<Surge>(), start = first_warning
   for index, vent in order {
-    end = start + rng.between(28, 32) * ticks_per_second
-    surges.push(Surge { number: index + 1, vent, start, end, rate: 420 + 90 * index })
-    start = end + rng.between(5, 9) * ticks_per_second + warning
+    end = start + rng.between(26, 30) * ticks_per_second
+    surges.push(Surge { number: index + 1, vent, start, end, rate: 400 + 200 * index })
+    start = end + rng.between(4, 7) * ticks_per_second + warning
   }
 
   Eruption { surges }
@@ -39,16 +40,16 @@ pub fn Eruption.phase(self, tick: Size) -> Phase {
   if tick >= surge.start - warning { :tremors(surge) } else { :lull }
 }
 
-test "every vent erupts once, after tremors that point to it" (seed: u32) {
+test "every vent erupts, and the middle one twice, after tremors that point to it" (seed: u32) {
   var rng = random.new(seed)
   eruption = Eruption.new([1, 2, 3, 4, 5], edit rng)
-  expect eruption.surges.map(surge => surge.vent).sorted() == [1, 2, 3, 4, 5]
-  expect eruption.surges[0].vent == 3
+  expect eruption.surges.map(surge => surge.vent).sorted() == [1, 2, 3, 3, 4, 5]
+  expect eruption.surges[0].vent == 3 and eruption.surges[5].vent == 3
   for surge in eruption.surges {
     expect eruption.phase(max(surge.start - 120, 0)) == :tremors(surge)
     expect eruption.phase(surge.start - 1) == :tremors(surge)
     expect eruption.phase(surge.start) == :erupting(surge)
     expect eruption.phase(surge.end - 1) == :erupting(surge)
-    expect eruption.phase(surge.end) == if surge.number == 5 { :spent } else { :lull }
+    expect eruption.phase(surge.end) == if surge.number == 6 { :spent } else { :lull }
   }
 }

@@ -35,17 +35,18 @@ pub type Game {
 
 pub fn Game.new(seed: u32) -> Game {
   var rng = random.new(seed)
-  Game.on(Coast.new(edit rng), edit rng)
+  coast = Coast.new(edit rng)
+  Game.on(coast, Eruption.new(coast.vents, edit rng))
 }
 
-fn Game.on(coast: Coast, edit rng: random.Rng) -> Game {
+fn Game.on(coast: Coast, take eruption: Eruption) -> Game {
   land = Land.new(coast.heights)
   Game {
     passage: harbor.passage(land, coast.docks),
     land,
     docks: coast.docks,
     homes: coast.homes.map(tile => Home { tile }),
-    eruption: Eruption.new(coast.vents, edit rng),
+    eruption,
   }
 }
 

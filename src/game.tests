@@ -8,11 +8,11 @@ fn Game.finish(edit self) {
   while @outcome() is none { _ = @advance() }
 }
 
-// A plain with a vent in the top left corner, and a strip of sea far away along the bottom.
+// A plain with one surge in the top left corner, and a strip of sea far away along the bottom.
 fn plain(homes: [Tile]) -> Game {
   heights = List.filled_by(tile_count, tile => if grid.row_of(tile) == 19 { -5000 } else { 1000 })
-  var rng = random.new(0)
-  Game.on(Coast { heights, docks: [790], homes, vents: [0] }, edit rng)
+  surge = eruption.Surge { number: 1, vent: 0, start: 50, end: 350, rate: 420 }
+  Game.on(Coast { heights, docks: [790], homes, vents: [0] }, Eruption { surges: [surge] })
 }
 
 test "the harbor is held once the last lava has hardened, and not before" {
@@ -65,4 +65,72 @@ test "a low barrier is overtopped, and a higher one saves the home behind it" {
 
   game.finish()
   expect game.homes[0].is_standing == (lifts == 2)
+}
+
+// The tile that's this many columns seaward of the first vent, whichever way the coast faces.
+fn Game.beside_valley(self, offset: Int, row: Int) -> Tile {
+  middle = grid.column_of(@eruption.surges[0].vent)
+  grid.tile_at(
+    if grid.column_of(@docks[0]) < middle { middle + offset } else { middle - offset },
+    row,
+  )
+}
+
+// A plain defense: a wall that slants across the valley, and hoses below the vent that's active.
+fn Game.defend(edit self) {
+  surge = match @phase() {
+    :tremors(next) | :erupting(next) => next
+    :lull | :spent => return
+  }
+
+  column = grid.column_of(surge.vent)
+  wall = List.filled_by(15, step => @beside_valley(step - 8, 7 + step / 4))
+  weakest_first =
+    wall.sorted_by(tile => (@land.cells[tile].earth, (grid.column_of(tile) - column).abs()))
+  for tile in weakest_first {
+    if @bulldozer.sites.is_empty() {
+      @give(:barrier, tile) catch _ {}
+    }
+  }
+
+  if surge.start - @tick > 90 {
+    for hose in copy @hoses.lines { @give(:take_back, hose.nozzle()) }
+  }
+
+  for offset in [0, -3, 3] {
+    if @hoses.free_pumps() == 0 { return }
+    nozzle = grid.tile_at(column + offset, 11)
+    @give(:hose, nozzle) catch _ { continue }
+    @give(:pump, nozzle)
+  }
+}
+
+test "the harbor is lost if the player does nothing" {
+  var game = Game.new(u32(each(0..6)))
+  game.finish()
+  expect game.outcome() == :lost and game.tick > 600
+}
+
+test "the same harbors can be held with a wall and hoses" {
+  set_time_limit(120s)
+  var game = Game.new(u32(each(0..6)))
+  while game.outcome() is none {
+    game.defend()
+    game.run(30)
+  }
+
+  expect game.outcome() == :held
+}
+
+test "a ridge that spray made in one surge turns the next onto other homes" {
+  var untouched = Game.new(1), sprayed = Game.new(1)
+  for offset in [-1, 1, 3] {
+    for order in [Order.hose, :pump] { sprayed.give(order, sprayed.beside_valley(offset, 7)) }
+  }
+
+  untouched.finish()
+  sprayed.run(sprayed.eruption.surges[1].start)
+  for hose in copy sprayed.hoses.lines { sprayed.give(:take_back, hose.nozzle()) }
+  sprayed.run(untouched.tick - sprayed.tick)
+  expect sprayed.homes_standing() < untouched.homes_standing()
 }

@@ -24,8 +24,8 @@ fn Land.pour(edit self, ticks: Int, amount: Size, spray: [Jets] = no_spray) {
   }
 }
 
-fn Land.settle(edit self) {
-  while @has_molten_lava() { @pour(1, 0) }
+fn Land.settle(edit self, spray: [Jets] = no_spray) {
+  while @has_molten_lava() { @pour(1, 0, spray) }
 }
 
 // How much lava, molten or not, is in the tiles that `is_counted` picks by column and row.
@@ -88,7 +88,7 @@ test "sprayed lava hardens into a ridge, which holds back the next flow" {
   var sprayed = gorge(), left_alone = gorge()
   sprayed.pour(150, 200, spray)
   left_alone.pour(150, 200)
-  sprayed.settle()
+  sprayed.settle(spray)
   left_alone.settle()
   ridge = tile_at(20, 6)
   expect sprayed.cells[ridge].rock > left_alone.cells[ridge].rock + meter

@@ -16,7 +16,7 @@ test "q quits, and the terminal is put back" {
   Stdin.after(1s, "\r")
   Stdin.after(2s, "qy")
   expect main() == 0 and Terminal.mode is :normal
-  expect Stdout.out.contains("Surge 1 of 5")
+  expect Stdout.out.contains("Surge 1 of 6")
 }
 
 test "--seed picks the coast" {

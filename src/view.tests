@@ -64,7 +64,7 @@ test "a small terminal scrolls to keep the cursor in sight" {
 
 test "the game runs in real time, or four times as fast, until it's paused" {
   var player = Player.new()
-  expect player.press("").contains("Tremors! Surge 1 of 5 in 5s")
+  expect player.press("").contains("Tremors! Surge 1 of 6 in 5s")
   expect player.wait(10).contains("in 4s") and player.app.game.tick == 10
 
   _ = player.press("f")
@@ -83,11 +83,11 @@ test "the game runs in real time, or four times as fast, until it's paused" {
 test "barriers can be ordered in a pause, and are built once time runs" {
   var player = Player.new()
   expect player.press(" WAbsbbsbx").contains("To build 3")
-  screen = player.wait(40)
+  screen = player.wait(60)
   expect screen.contains("To build 3") and screen.contains("+2")
 
   _ = player.press("ww f")
-  expect player.wait(10).contains("barrier 3.0 m")
+  expect player.wait(15).contains("barrier 3.0 m")
 }
 
 test "a refused order says why, for a few seconds" {
@@ -140,7 +140,8 @@ test "a game ends with a verdict, and then the map can be studied or another beg
   var player = Player.new()
   while player.app.is_running() { player.app.beat() }
   screen = player.press("")
-  expect screen.contains("THE HARBOR") and screen.contains("Score {player.app.game.score()}")
+  expect screen.contains("THE HARBOR IS LOST")
+    and screen.contains("Score {player.app.game.score()}")
 
   if each(true, false) {
     expect not player.press("\x1b").contains("Score")
