@@ -134,3 +134,49 @@ test "a ridge that spray made in one surge turns the next onto other homes" {
   sprayed.run(untouched.tick - sprayed.tick)
   expect sprayed.homes_standing() < untouched.homes_standing()
 }
+
+// Spreads the sea inward from the edges until it stops. It shares no code with the game's search.
+fn sea_reaches_a_dock(game: Game) -> Bool {
+  var is_sea = List.filled(800, false), has_spread = true
+  while has_spread {
+    has_spread = false
+    for at, cell in game.land.cells {
+      if is_sea[at] or cell.bedrock + cell.earth + cell.rock + cell.lava >= 0 { continue }
+      is_edge = at < 40 or at >= 760 or at % 40 == 0 or at % 40 == 39
+      if is_edge or [at - 40, at - 1, at + 1, at + 40].any(next => is_sea[next]) {
+        (is_sea[at], has_spread) = (true, true)
+      }
+    }
+  }
+
+  game.docks.any(dock => is_sea[dock])
+}
+
+test "the rules hold through a whole game of random orders" (seed: u32) {
+  set_time_limit(120s)
+  var game = Game.new(seed), rng = random.new(seed)
+  while game.outcome() is none {
+    tile = game.beside_valley(rng.between(-8, 8), rng.between(2, 18))
+    for _ in 0..3 {
+      game.give(Order.all[rng.below(4)], tile) catch _ {}
+    }
+
+    before = game
+    game.run(20)
+    expect game.tick < 4500
+    expect (game.passage is :open(_)) == sea_reaches_a_dock(game)
+    expect game.land.erupted == game.eruption.surges.sum(
+      surge => surge.rate * (game.tick.clamp(surge.start, surge.end) - surge.start)
+    )
+    for at, cell in game.land.cells {
+      expect cell.rock >= before.land.cells[at].rock and cell.earth <= 9000
+    }
+
+    for home in game.homes {
+      cell = game.land.cells[home.tile]
+      expect home.is_standing == (cell.lava + cell.rock == 0)
+    }
+  }
+
+  expect (game.outcome() == :held) == sea_reaches_a_dock(game)
+}

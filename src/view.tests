@@ -152,3 +152,18 @@ test "a game ends with a verdict, and then the map can be studied or another beg
   _ = player.press(key)
   expect player.app == App.new(seed)
 }
+
+type Span = Int where 0 <= it <= 130
+type Choices = List<u8> where it.size <= 20
+
+test "no keys break the screen, whatever its size" (columns: Span, rows: Span, choices: Choices) {
+  set_time_limit(120s)
+  var player = Player.new((columns, rows / 3))
+  _ = player.press("ShpAhpbbdhp")
+  for choice in choices {
+    events = player.session.active_events()
+    player.session.send_event(events[choice % events.size])
+    for _ in 0..10 { player.app.beat() }
+    expect player.frame().columns == columns
+  }
+}
