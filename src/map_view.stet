@@ -11,8 +11,9 @@ const house_paints = [rgb(0xffffff), rgb(0xbfe3ff), rgb(0xf3ecd0)]
 const timber = rgb(0xe8c48a)
 const survey_stake = rgb(0xfff4dc)
 const hull = rgb(0xffe14d)
-const ash = rgb(0x0c0a0a)
+const ash = rgb(0xb5aaa5)
 const cinder = rgb(0x40160c)
+const ember = rgb(0xff7a2a)
 const alarm = rgb(0xffd21f)
 
 const sparks = ["*'", "°*", "'°", "**"]
@@ -36,7 +37,7 @@ fn draw_town(edit frame: Frame, picture: Picture, game: Game) {
     if home.is_standing {
       picture.mark(edit frame, home.tile, "▟▙", house_paints[home.tile % house_paints.size])
     } else {
-      picture.mark(edit frame, home.tile, "▖▗", ash)
+      picture.mark(edit frame, home.tile, "××", ash)
     }
   }
 
@@ -49,7 +50,11 @@ fn draw_town(edit frame: Frame, picture: Picture, game: Game) {
 
 // The vent that's about to erupt flashes, and the one that's erupting throws sparks.
 fn draw_fissure(edit frame: Frame, picture: Picture, game: Game) {
-  for surge in game.eruption.surges { picture.mark(edit frame, surge.vent, "/\\", cinder) }
+  for surge in game.eruption.surges {
+    (column, row) = picture.place_of(surge.vent)
+    frame.put(column, row, "/\\", Style { color: ember.color(), background: cinder.color() })
+  }
+
   match game.phase() {
     :tremors(surge) => {
       (column, row) = picture.place_of(surge.vent)

@@ -26,14 +26,15 @@ pub fn Rgb.color(self) -> Color { :rgb(channel(@red), channel(@green), channel(@
 
 fn channel(value: F64) -> u8 { u8(value.to_int_clamped(0, 255)) }
 
-// Each scale lists the color at some values, in rising order.
-const sea_scale = [(-9 * meter, 0x0b2a52), (-4 * meter, 0x14508a), (0, 0x3b8fbd)]
+// Each scale lists the color at some values, in rising order. They're vivid enough that a terminal
+// with 256 colors doesn't round the lowland to the gray of rock.
+const sea_scale = [(-9 * meter, 0x061f6a), (-4 * meter, 0x0c52a4), (0, 0x2a8ad2)]
 
 const land_scale = [
-  (0, 0x2c6644),
-  (6 * meter, 0x4f8746),
-  (12 * meter, 0x86975a),
-  (18 * meter, 0xa39c7c),
+  (0, 0x146a18),
+  (6 * meter, 0x468c24),
+  (12 * meter, 0x849c4c),
+  (18 * meter, 0xacb07c),
   (28 * meter, 0xd9d9d6),
 ]
 

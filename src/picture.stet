@@ -5,7 +5,10 @@ import ./grid { Tile, column_of, columns, nearest_tile, row_of, rows, tile_count
 import ./land { Land }
 import ./palette { Material, Rgb }
 
-data Look { material: Material, color: Rgb }
+data Look { material: Material, color: Rgb, height: F64 }
+
+// The ground is shaded in bands of this height, like the contours of a chart.
+const contour = 4.0 * F64(meter)
 
 // The whole map is `width` by `height` characters. `left` and `top` are how many of those have
 // scrolled out of the frame.
@@ -29,12 +32,13 @@ pub fn Picture.new(land: Land, frame: Frame, focus: Tile, tick: Size) -> Picture
 fn look_of(land: Land, tile: Tile) -> Look {
   cell = land.cells[tile]
   (material, color) = (palette.material_of(cell), palette.color_of(cell))
-  if material is :water | :lava { return Look { material, color } }
+  height = F64(max(cell.surface(), 0))
+  if material is :water | :lava { return Look { material, color, height } }
 
   west = land.cells[nearest_tile(column_of(tile) - 1, row_of(tile))].surface()
   north = land.cells[nearest_tile(column_of(tile), row_of(tile) - 1)].surface()
   rise = F64(2 * cell.surface() - max(west, 0) - max(north, 0)) / F64(meter)
-  Look { material, color: color.lit((1.05 + 0.045 * rise).clamp(0.7, 1.2)) }
+  Look { material, color: color.lit((1.05 + 0.045 * rise).clamp(0.7, 1.2)), height }
 }
 
 // Returns a number from 0 to 1 that looks random, but is always the same for these three.
@@ -60,22 +64,25 @@ fn Picture.pixel(self, x: Int, y: Int) -> Rgb {
   ]
 
   var weights = [0.0; 5], colors = [palette.rgb(0); 5], strongest = Material.water
+  var height = 0.0
   for (look, weight) in corners {
     if weight <= 0.0 { continue }
+    height += look.height * weight
     slot = Int(look.material)
     weights[slot] += weight
     colors[slot] = colors[slot].mixed(look.color, weight / weights[slot])
     if weights[slot] > weights[Int(strongest)] { strongest = look.material }
   }
 
-  colors[Int(strongest)].lit(@grain(strongest, x, y))
+  band = if strongest is :soil | :rock { 0.9 + 0.16 * (height % contour) / contour } else { 1.0 }
+  colors[Int(strongest)].lit(band * @grain(strongest, x, y))
 }
 
 fn Picture.grain(self, material: Material, x: Int, y: Int) -> F64 {
   match material {
     :water => 0.96 + 0.08 * speckle(x / 3, y, 0)
-    :soil => 0.97 + 0.06 * speckle(x, y, 0)
-    :rock | :barrier => 0.9 + 0.2 * speckle(x, y, 0)
+    :soil => 0.98 + 0.04 * speckle(x, y, 0)
+    :rock | :barrier => 0.94 + 0.12 * speckle(x, y, 0)
     :lava => 0.86 + 0.2 * speckle(x, y, (@tick + x + 3 * y) / 5)
   }
 }
