@@ -19,7 +19,7 @@ pub fn Bulldozer.order(edit self, land: Land, tile: Tile) {
   if cell.is_open_water() { fail Refusal.in_water }
   if cell.lava > 0 { fail Refusal.on_lava }
 
-  planned = cell.earth + lift * @sites.count(site => site == tile)
+  planned = cell.barrier + lift * @sites.count(site => site == tile)
   if planned + lift > max_barrier { fail Refusal.high_enough }
   @sites.push(tile)
 }

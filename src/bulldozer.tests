@@ -45,3 +45,13 @@ test "a site that lava reaches is given up, and the work on it doesn't carry ove
   expect bulldozer.work_for(edit land, ticks_per_lift - 1) == [:site_overrun]
   expect bulldozer.sites == [6] and land.cells.all(cell => cell.earth == 0)
 }
+
+test "a barrier that lava has buried can be built on again" {
+  var land = field(), bulldozer = Bulldozer.new()
+  land.pile_earth(5, max_barrier)
+  land.erupt(5, 4000)
+  while land.has_molten_lava() { land.cool(List.filled(tile_count, u8(0))) }
+  bulldozer.order(land, 5)
+  _ = bulldozer.work_for(edit land, ticks_per_lift)
+  expect land.cells[5].barrier == 3000 and land.cells[5].floor() == 16_000
+}

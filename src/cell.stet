@@ -11,7 +11,15 @@ pub type Heat = Int where 0 <= it <= max_heat
 // The number of hoses that are spraying a tile.
 pub type Jets = u8
 
-pub data Cell { bedrock: Int, earth: Size = 0, rock: Size = 0, lava: Size = 0, heat: Heat = 0 }
+pub data Cell {
+  bedrock: Int,
+  earth: Size = 0,
+  // The part of `earth` that no lava has hardened on top of.
+  barrier: Size = 0,
+  rock: Size = 0,
+  lava: Size = 0,
+  heat: Heat = 0,
+}
 
 // The height of the solid ground, with its barrier and its hardened lava.
 pub fn Cell.floor(self) -> Int { @bedrock + @earth + @rock }
@@ -81,7 +89,7 @@ pub fn Cell.cooled(self, jets: Jets) -> Cell {
   if heat > 0 {
     Cell { ..self, heat }
   } else {
-    Cell { ..self, rock: @rock + @lava, lava: 0, heat: 0 }
+    Cell { ..self, barrier: 0, rock: @rock + @lava, lava: 0, heat: 0 }
   }
 }
 

@@ -169,7 +169,7 @@ test "the rules hold through a whole game of random orders" (seed: u32) {
       surge => surge.rate * (game.tick.clamp(surge.start, surge.end) - surge.start)
     )
     for at, cell in game.land.cells {
-      expect cell.rock >= before.land.cells[at].rock and cell.earth <= 9000
+      expect cell.rock >= before.land.cells[at].rock and cell.barrier <= 9000
     }
 
     for home in game.homes {

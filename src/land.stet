@@ -32,7 +32,10 @@ pub fn Land.erupt(edit self, vent: Tile, amount: Size) {
   @erupted += amount
 }
 
-pub fn Land.pile_earth(edit self, tile: Tile, height: Size) { @cells[tile].earth += height }
+pub fn Land.pile_earth(edit self, tile: Tile, height: Size) {
+  @cells[tile].earth += height
+  @cells[tile].barrier += height
+}
 
 // Whether the ground of this tile is at least as high as the top of any lava next to it.
 spec fn is_above_the_lava(cells: [Cell], tile: Tile) -> Bool {

@@ -68,9 +68,7 @@ pub type Material = water | lava | rock | barrier | soil
 pub fn material_of(cell: Cell) -> Material {
   if cell.is_open_water() { return :water }
   if cell.lava > 0 { return :lava }
-
-  // A barrier shows for as long as it makes up more of the tile than hardened lava does.
-  if cell.earth > cell.rock { :barrier } else if cell.rock > 0 { :rock } else { :soil }
+  if cell.barrier > 0 { :barrier } else if cell.rock > 0 { :rock } else { :soil }
 }
 
 pub fn color_of(cell: Cell) -> Rgb {
@@ -79,7 +77,7 @@ pub fn color_of(cell: Cell) -> Rgb {
     :water if cell.lava > 0 => height_color(cell.surface()).mixed(heat_color(cell.heat), 0.25)
     :water | :soil => height_color(cell.surface())
     :lava => heat_color(cell.heat)
-    :barrier => on_scale(barrier_scale, cell.earth)
+    :barrier => on_scale(barrier_scale, cell.barrier)
     :rock => on_scale(rock_scale, cell.surface())
   }
 }
@@ -91,12 +89,12 @@ test "higher ground and hotter lava are brighter" {
 }
 
 test material_of {
-  Cell { bedrock: -1 }                   => :water
-  Cell { bedrock: -9, lava: 8 }          => :water
-  Cell { bedrock: -9, lava: 9 }          => :lava
-  Cell { bedrock: -9, rock: 9 }          => :rock
-  Cell { bedrock: 0, rock: 5, lava: 1 }  => :lava
-  Cell { bedrock: 0, earth: 5, rock: 4 } => :barrier
-  Cell { bedrock: 0, earth: 5, rock: 5 } => :rock
-  Cell { bedrock: 0 }                    => :soil
+  Cell { bedrock: -1 }                               => :water
+  Cell { bedrock: -9, lava: 8 }                      => :water
+  Cell { bedrock: -9, lava: 9 }                      => :lava
+  Cell { bedrock: -9, rock: 9 }                      => :rock
+  Cell { bedrock: 0, rock: 5, lava: 1 }              => :lava
+  Cell { bedrock: 0, earth: 5, barrier: 5, rock: 9 } => :barrier
+  Cell { bedrock: 0, earth: 5, rock: 1 }             => :rock
+  Cell { bedrock: 0 }                                => :soil
 }

@@ -130,7 +130,7 @@ fn describe(cell: Cell) -> Text {
     :water => "Water {height} deep"
     :lava => "Height {height}, lava {lava}"
     :rock => "Height {height}, new rock {meters(cell.rock)}"
-    :barrier => "Height {height}, barrier {meters(cell.earth)}"
+    :barrier => "Height {height}, barrier {meters(cell.barrier)}"
     :soil => "Height {height}"
   }
 }
@@ -152,5 +152,5 @@ test describe {
   Cell { bedrock: -4200, lava: 200 }                 => "Water 4.0 m deep, over lava"
   Cell { bedrock: 1000, lava: 2500, heat: max_heat } => "Height 3.5 m, lava 2.5 m at 1150°C"
   Cell { bedrock: -1000, rock: 2500 }                => "Height 1.5 m, new rock 2.5 m"
-  Cell { bedrock: 1000, earth: 3000 }                => "Height 4.0 m, barrier 3.0 m"
+  Cell { bedrock: 1000, earth: 3000, barrier: 3000 } => "Height 4.0 m, barrier 3.0 m"
 }
