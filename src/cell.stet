@@ -93,8 +93,8 @@ pub fn Cell.cooled(self, jets: Jets) -> Cell {
   }
 }
 
-// Nothing in the cell measures over 100 km, so its arithmetic can't overflow.
-spec fn Cell.is_earthly(self) -> Bool { @bedrock.abs() + @earth + @rock + @lava <= 100_000 * meter }
+// Nothing in the cell measures over 10 km, so its arithmetic can't overflow.
+spec fn Cell.is_earthly(self) -> Bool { @bedrock.abs() + @earth + @rock + @lava <= 10_000 * meter }
 
 pub proof fn spray_never_warms(cell: Cell, fewer: Jets, more: Jets) {
   require fewer <= more and cell.is_earthly()

@@ -103,6 +103,9 @@ pub fn Game.give(edit self, order: Order, tile: Tile) {
 
 // Runs one tick, unless the game is over, and returns what went wrong for the town in it.
 pub fn Game.advance(edit self) -> List<Setback> {
+  // **Rock stays** from one tick to the next.
+  claim every tile: Tile { @land.cells[tile].rock >= old @land.cells[tile].rock }
+
   var setbacks = List<Setback>()
   if @outcome() is not none { return setbacks }
 
