@@ -31,7 +31,6 @@ pub fn shortest(starts: [Tile], is_passable: Mask, is_goal: Mask) -> List<Tile>?
   // Each tile's route is empty until the search gets there.
   var routes = List.filled(tile_count, List<Tile>()), queue = List<Tile>()
   for at, start in starts {
-    invariant are_walks(routes, starts, is_passable)
     invariant every tile: Tile { queue.has(tile) == (routes[tile].size > 0) }
     invariant have_routes(routes, starts[..at], is_passable)
 
@@ -42,7 +41,6 @@ pub fn shortest(starts: [Tile], is_passable: Mask, is_goal: Mask) -> List<Tile>?
 
   while not queue.is_empty() {
     invariant are_walks(routes, starts, is_passable) and have_routes(routes, starts, is_passable)
-    invariant every tile in queue { routes[tile].size > 0 }
     invariant every tile: Tile {
       queue.has(tile) or is_settled(tile, routes, is_passable, is_goal)
     }
@@ -51,7 +49,6 @@ pub fn shortest(starts: [Tile], is_passable: Mask, is_goal: Mask) -> List<Tile>?
     if is_goal[here] { return routes[here] }
     around = neighbors(here)
     for at, next in around {
-      invariant are_walks(routes, starts, is_passable) and have_routes(routes, starts, is_passable)
       invariant queue.size > 0
         and queue[0] == here
         and every tile in queue { routes[tile].size > 0 }
