@@ -36,8 +36,25 @@ const strength_per_lost_heat = 450
 // The higher this is, the slower all lava runs.
 const viscosity = 140_000_000
 
+// What `outflow` works out, in numbers that can't overflow, for claims about the whole map.
+pub spec fn law_of_flow(from: Cell, to: Cell) -> Int {
+  opaque
+
+  claim 0 <= 4 * result <= from.lava
+
+  (bed, sill) = (from.bedrock + from.earth + from.rock, to.bedrock + to.earth + to.rock)
+  drop = bed + from.lava - (sill + to.lava)
+  depth = bed + from.lava - max(bed, sill)
+  if drop <= 0 or depth <= 0 { return 0 }
+
+  strength = hot_strength + strength_per_lost_heat * (max_heat - from.heat)
+  min(max(depth * drop - strength, 0) * from.heat / viscosity, min(depth, drop) / 8)
+}
+
 // Returns how much lava runs from one tile to the next in a tick.
 pub fn outflow(from: Cell, to: Cell) -> Size {
+  claim result == law_of_flow(from, to)
+
   // It only runs downhill, and only the part that stands above the next tile's ground.
   claim if result > 0 { to.surface() + result <= from.surface() - result }
 

@@ -36,6 +36,9 @@ pub spec fn are_adjacent(a: Tile, b: Tile) -> Bool {
 
 pub fn neighbors(tile: Tile) -> List<Tile> {
   claim every other: Tile { result.has(other) == are_adjacent(tile, other) }
+  claim every j in 0..result.size {
+    every i in 0..j { result[i] < result[j] }
+  }
 
   var found = List<Tile>()
   if row_of(tile) > 0 { found.push(tile - columns) }

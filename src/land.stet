@@ -1,5 +1,6 @@
 // The ground and the lava of the whole map. Nothing outside this module can change either.
 import ./cell { Cell, Jets, max_heat, outflow }
+import ./flow_law { after_turns, has_flowed, has_same_ground, in_turn, lava_on, mixed }
 import ./grid { Tile, are_adjacent, neighbors, tile_count }
 
 pub type Cells = List<Cell> where it.size == tile_count
@@ -51,6 +52,9 @@ spec fn is_above_the_lava(cells: [Cell], tile: Tile) -> Bool {
 pub fn Land.flow(edit self) {
   claim @erupted == old @erupted
 
+  // **The law of flow is applied to every tile,** on all four sides.
+  claim has_flowed(old @cells, @cells)
+
   // **High ground holds,** whether it's a hill, a barrier or hardened rock.
   claim every tile: Tile {
     if is_above_the_lava(old @cells, tile) { @cells[tile].lava <= old @cells[tile].lava }
@@ -58,12 +62,30 @@ pub fn Land.flow(edit self) {
 
   before = copy @cells
   for from in 0..tile_count {
-    if before[from].lava == 0 { continue }
-    for to in neighbors(from) {
+    invariant has_same_ground(before, @cells)
+    invariant every tile: Tile { lava_on(@cells[tile]) == after_turns(before, tile, from) }
+
+    if before[from].lava == 0 {
+      proof flow_law.dry_turn_is_idle(before, from)
+      continue
+    }
+
+    around = neighbors(from)
+    for at, to in around {
+      invariant has_same_ground(before, @cells)
+      invariant every tile: Tile {
+        lava_on(@cells[tile]) == in_turn(before, tile, from, around[..at])
+      }
+
+      proof flow_law.one_more_neighbor(before, from, around, at)
+      spec waiting = lava_on(@cells[to])
       amount = outflow(before[from], before[to])
       @cells[from].lava -= amount
       @cells[to].add_lava(amount, before[from].heat)
+      prove lava_on(@cells[to]) == mixed(waiting, amount, before[from].heat)
     }
+
+    proof flow_law.turn_is_over(before, from, around)
   }
 }
 

@@ -46,6 +46,25 @@ test "lava follows the slope, whichever way it falls" {
   expect land.amount_where((column, row) => (column - 20) * across + (row - 2) * down < -1) == 0
 }
 
+test "it runs out of a heap alike on all four sides, and not across corners" {
+  var land = shaped((_, _) => 0)
+  land.erupt(vent, 8 * meter)
+  land.flow()
+  share = land.cells[vent + 1].lava
+  expect share > 0 and land.cells[vent].lava == 8 * meter - 4 * share
+  for tile in [vent - columns, vent - 1, vent + 1, vent + columns] {
+    expect land.cells[tile] == Cell { bedrock: 0, lava: share, heat: max_heat }
+  }
+}
+
+test "it doesn't run off one side of the map and onto the other" {
+  (source, across) = each((tile_at(39, 5), tile_at(0, 6)), (tile_at(0, 6), tile_at(39, 5)))
+  var land = shaped((_, _) => 0)
+  land.erupt(source, 8 * meter)
+  land.flow()
+  expect land.cells[across].lava == 0 and land.cells.count(cell => cell.lava > 0) == 4
+}
+
 test "on an even slope, it spreads as much to the left as to the right" {
   var land = hillside()
   land.pour(200, 500)
