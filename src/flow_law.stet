@@ -22,7 +22,7 @@ pub spec data Lava { depth: Int, heat: Int }
 pub spec fn lava_on(cell: Cell) -> Lava { Lava { depth: cell.lava, heat: cell.heat } }
 
 // How much lava runs from a tile to a position, which may be off the map.
-spec fn sent(cells: [Cell], from: Tile, to: Int) -> Int {
+pub spec fn sent(cells: [Cell], from: Tile, to: Int) -> Int {
   opaque
 
   claim if cells.size == tile_count { 0 <= 4 * result <= cells[from].lava }
@@ -43,7 +43,7 @@ pub spec fn mixed(lava: Lava, amount: Int, heat: Int) -> Lava {
 }
 
 // What becomes of the lava on `tile` when `from` has its turn to send.
-spec fn after_turn(lava: Lava, cells: [Cell], tile: Tile, from: Int) -> Lava {
+pub spec fn after_turn(lava: Lava, cells: [Cell], tile: Tile, from: Int) -> Lava {
   opaque
   if from == tile {
     sent_away = sent(cells, tile, tile - columns)
