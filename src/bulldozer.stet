@@ -1,5 +1,5 @@
 // The town's one bulldozer, which raises barriers in the order that they were asked for.
-import ./cell { meter }
+import ./cell { Cell, meter }
 import ./grid { Tile }
 import ./land { Land }
 import ./orders { Refusal, Setback }
@@ -30,9 +30,27 @@ pub fn Bulldozer.cancel(edit self, tile: Tile) {
   @sites.retain(site => site != tile)
 }
 
+// Each tile is as it was, unless it's a site with no lava on it, which may have gone up by a lift.
+pub spec fn has_built(before: Land, after: Land, sites: [Tile]) -> Bool {
+  after.erupted == before.erupted and every tile: Tile {
+    (was, now) = (before.cells[tile], after.cells[tile])
+    now == was
+      or (sites.has(tile)
+        and was.lava == 0
+        and now.earth == was.earth + lift
+        and now.barrier == was.barrier + lift
+        and now == Cell { ..was, earth: now.earth, barrier: now.barrier })
+  }
+}
+
 // Works for a tick, after giving up any sites that lava has reached.
 pub fn Bulldozer.work(edit self, edit land: Land, edit setbacks: List<Setback>) {
-  for site in @sites.filter(each => land.cells[each].lava > 0) {
+  claim has_built(old land, land, old @sites)
+
+  overrun = @sites.filter(each => land.cells[each].lava > 0)
+  for at, site in overrun {
+    invariant every each in @sites { (old @sites).has(each) and not overrun[..at].has(each) }
+
     @cancel(site)
     setbacks.push(:site_overrun)
   }

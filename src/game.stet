@@ -1,12 +1,14 @@
 // One game, from the first tremor to the verdict. It knows nothing about the screen or the clock.
 import random
-import ./bulldozer { Bulldozer }
+import ./bulldozer { Bulldozer, has_built }
+import ./cell { Jets }
 import ./coast { Coast }
 import ./eruption { Eruption, Phase }
+import ./flow_law { has_flowed }
 import ./grid { Tile }
 import ./harbor { Passage, is_free_of_rock, is_sailable }
 import ./hoses { Hoses }
-import ./land { Land }
+import ./land { Land, has_erupted }
 import ./orders { Refusal, Setback }
 
 const points_per_home = 100
@@ -101,17 +103,42 @@ pub fn Game.give(edit self, order: Order, tile: Tile) {
   }
 }
 
+// Whether lava came from the vent that the timetable names, if any, and from nowhere else.
+spec fn is_fed(before: Land, after: Land, phase: Phase) -> Bool {
+  if phase is :erupting(surge) {
+    has_erupted(before.cells, after.cells, surge.vent, surge.rate)
+  } else {
+    after.cells == before.cells
+  }
+}
+
 // Runs one tick, unless the game is over, and returns what went wrong for the town in it.
 pub fn Game.advance(edit self) -> List<Setback> {
   // **Rock stays** from one tick to the next.
   claim every tile: Tile { @land.cells[tile].rock >= old @land.cells[tile].rock }
 
+  // **A tick applies the laws to every tile,** and does nothing else to the land. The vent erupts,
+  // the lava runs, the bulldozer builds, and the lava cools under the jets that reach it.
+  claim if (old self).outcome() is none {
+    any fed: Land, run: Land, built: Land {
+      is_fed(old @land, fed, (old self).phase())
+        and has_flowed(fed.cells, run.cells)
+        and has_built(run, built, old @bulldozer.sites)
+        and every tile: Tile {
+          @land.cells[tile] == built.cells[tile].cooled(Jets(@hoses.jets_on(tile)))
+        }
+    }
+  }
+
   var setbacks = List<Setback>()
   if @outcome() is not none { return setbacks }
 
   if @phase() is :erupting(surge) { @land.erupt(surge.vent, surge.rate) }
+  spec fed = @land
   @land.flow()
+  spec run = @land
   @bulldozer.work(edit @land, edit setbacks)
+  spec built = @land
   for edit home in @homes {
     if home.is_standing and @land.cells[home.tile].lava > 0 {
       home.is_standing = false
@@ -121,6 +148,13 @@ pub fn Game.advance(edit self) -> List<Setback> {
 
   spray = @hoses.work(@land, edit setbacks)
   @land.cool(spray)
+  prove is_fed(old @land, fed, (old self).phase())
+  prove has_flowed(fed.cells, run.cells)
+  prove has_built(run, built, old @bulldozer.sites)
+  prove every tile: Tile {
+    @land.cells[tile] == built.cells[tile].cooled(Jets(@hoses.jets_on(tile)))
+  }
+
   @passage = harbor.passage(@land, @docks)
   @tick += 1
   setbacks

@@ -35,7 +35,7 @@ spec fn is_joined(path: [Tile]) -> Bool {
 }
 
 // Whether the intake is under water, and no lava lies on the rest of the hose.
-spec fn is_sound(hose: Hose, land: Land) -> Bool {
+pub spec fn is_sound(hose: Hose, land: Land) -> Bool {
   land.cells[hose.path[0]].surface() < 0
     and every i in 1..hose.path.size { land.cells[hose.path[i]].lava == 0 }
 }
@@ -133,8 +133,17 @@ fn Hoses.unroll(edit self) {
   if @progress == 0 { @lines[index].laid += 1 }
 }
 
+// How many hoses have a pump, are fully laid and reach this tile.
+pub spec fn Hoses.jets_on(self, tile: Tile) -> Int {
+  @lines.count(
+    hose => hose.has_pump and hose.laid >= hose.path.size and is_in_reach(hose.nozzle(), tile)
+  )
+}
+
 // Returns how many hoses are spraying each tile.
 pub fn Hoses.spray(self) -> List<Jets> {
+  claim result.size == tile_count and every tile: Tile { result[tile] == @jets_on(tile) }
+
   nozzles = @lines.filter(hose => hose.is_spraying()).map(hose => hose.nozzle())
   List.filled_by(tile_count, tile => Jets(nozzles.count(nozzle => is_in_reach(nozzle, tile))))
 }
@@ -152,6 +161,10 @@ pub fn Hoses.work(edit self, land: Land, edit setbacks: List<Setback>) -> List<J
       }
     }
   }
+
+  // Every hose that's left is sound, and each of those that has a pump and is laid does spray.
+  claim every hose in @lines { is_sound(hose, land) }
+  claim result.size == tile_count and every tile: Tile { result[tile] == @jets_on(tile) }
 
   @unroll()
   @take_damage(land, edit setbacks)

@@ -26,8 +26,17 @@ pub fn Land.new(heights: [Int]) -> Land {
 
 pub fn Land.has_molten_lava(self) -> Bool { @cells.any(cell => cell.lava > 0) }
 
+// The vent has this much more lava, which came at full heat, and nothing else has changed.
+pub spec fn has_erupted(before: [Cell], after: [Cell], vent: Tile, amount: Int) -> Bool {
+  has_same_ground(before, after) and every tile: Tile {
+    lava_on(after[tile])
+      == mixed(lava_on(before[tile]), if tile == vent { amount } else { 0 }, max_heat)
+  }
+}
+
 pub fn Land.erupt(edit self, vent: Tile, amount: Size) {
   claim @erupted == old @erupted + amount
+  claim has_erupted(old @cells, @cells, vent, amount)
 
   @cells[vent].add_lava(amount, max_heat)
   @erupted += amount
@@ -93,6 +102,9 @@ pub fn Land.flow(edit self) {
 pub fn Land.cool(edit self, spray: [Jets]) {
   require spray.size == tile_count
   claim @erupted == old @erupted
+
+  // **The law of cooling is applied to every tile.**
+  claim every tile: Tile { @cells[tile] == (old @cells[tile]).cooled(spray[tile]) }
 
   for tile in 0..tile_count { @cells[tile] = @cells[tile].cooled(spray[tile]) }
 }
