@@ -34,6 +34,7 @@ pub fn Eruption.new(vents: [Tile], edit rng: random.Rng) -> Eruption {
 
 pub fn Eruption.phase(self, tick: Size) -> Phase {
   claim (result is :spent) == every surge in @surges { surge.end <= tick }
+  claim if result is :erupting(surge) { @surges.has(surge) and surge.start <= tick < surge.end }
 
   surge = @surges.first_where(each => tick < each.end) else return :spent
   if tick >= surge.start { return :erupting(surge) }

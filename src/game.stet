@@ -31,9 +31,12 @@ pub type Game {
   // land.
   claim match @passage {
     :open(route) => is_sailable(route, @land, @docks)
-    :blocked => every path: List<Tile> { not is_sailable(path, @land, @docks) }
+    :blocked => (every path: List<Tile> { not is_sailable(path, @land, @docks) })
+      and any path: List<Tile> { is_free_of_rock(path, @land, @docks) }
     :sealed => every path: List<Tile> { not is_free_of_rock(path, @land, @docks) }
   }
+  // The docks and the timetable are fixed for the whole game.
+  claim every method { @docks == old @docks and @eruption == old @eruption }
 
 pub fn Game.new(seed: u32) -> Game {
   var rng = random.new(seed)
@@ -55,7 +58,13 @@ fn Game.on(coast: Coast, take eruption: Eruption) -> Game {
 pub fn Game.phase(self) -> Phase { @eruption.phase(@tick) }
 
 // The eruption ends when its last lava has hardened.
-fn Game.has_eruption_ended(self) -> Bool { @phase() is :spent and not @land.has_molten_lava() }
+fn Game.has_eruption_ended(self) -> Bool {
+  claim result
+    == ((every surge in @eruption.surges { surge.end <= @tick })
+      and every cell in @land.cells { cell.lava == 0 })
+
+  @phase() is :spent and not @land.has_molten_lava()
+}
 
 // Returns none while the game goes on.
 pub fn Game.outcome(self) -> Outcome? {
@@ -68,6 +77,11 @@ pub fn Game.outcome(self) -> Outcome? {
   }
 
   claim if @has_eruption_ended() { result is not none }
+
+  // **A game ends early only if rock has sealed the channel,** and then it always does.
+  claim if not @has_eruption_ended() {
+    (result is none) == any path: List<Tile> { is_free_of_rock(path, @land, @docks) }
+  }
 
   if @passage is :sealed { return :lost }
   if not @has_eruption_ended() { return none }
@@ -116,6 +130,13 @@ spec fn is_fed(before: Land, after: Land, phase: Phase) -> Bool {
 pub fn Game.advance(edit self) -> List<Setback> {
   // **Rock stays** from one tick to the next.
   claim every tile: Tile { @land.cells[tile].rock >= old @land.cells[tile].rock }
+
+  // The clock moves on until there's a verdict, and then nothing changes.
+  claim if (old self).outcome() is none {
+    @tick == old @tick + 1
+  } else {
+    identical(self, old self)
+  }
 
   // **A tick applies the laws to every tile,** and does nothing else to the land. The vent erupts,
   // the lava runs, the bulldozer builds, and the lava cools under the jets that reach it.

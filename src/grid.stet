@@ -24,6 +24,13 @@ pub fn column_of(tile: Tile) -> Int { tile % columns }
 pub fn row_of(tile: Tile) -> Int { tile / columns }
 
 pub fn is_on_edge(tile: Tile) -> Bool {
+  // The harbor's claims rely on this to say where the sea is.
+  claim result
+    == (tile < columns
+      or tile >= tile_count - columns
+      or tile % columns == 0
+      or (tile + 1) % columns == 0)
+
   column_of(tile) == 0
     or column_of(tile) == columns - 1
     or row_of(tile) == 0

@@ -32,7 +32,8 @@ pub spec fn is_free_of_rock(path: [Tile], land: Land, docks: [Tile]) -> Bool {
 pub fn passage(land: Land, docks: [Tile]) -> Passage {
   claim match result {
     :open(route) => is_sailable(route, land, docks)
-    :blocked => every path: List<Tile> { not is_sailable(path, land, docks) }
+    :blocked => (every path: List<Tile> { not is_sailable(path, land, docks) })
+      and any path: List<Tile> { is_free_of_rock(path, land, docks) }
     :sealed => every path: List<Tile> { not is_free_of_rock(path, land, docks) }
   }
 
