@@ -39,6 +39,7 @@ pub fn App.is_running(self) -> Bool {
 // Called at each beat of the real clock.
 pub fn App.beat(edit self) {
   claim if old @is_paused or old @dialog is not none { identical(self, old self) }
+  claim if (old self).is_running() { @game.tick > old @game.tick }
 
   if not @is_running() { return }
   ticks = if @is_fast { fast_ticks_per_beat } else { 1 }
@@ -57,6 +58,10 @@ fn App.age_notice(edit self) {
 
 // Gives an order for the tile under the cursor, or says why it can't be done.
 pub fn App.give(edit self, order: Order) {
+  // An order takes no time, and doesn't end a pause.
+  claim @game.tick == old @game.tick and identical(@game.land, old @game.land)
+  claim @is_paused == old @is_paused
+
   @notice = none
   @game.give(order, @cursor) catch refusal { @notice = Notice { text: refusal.message } }
 }

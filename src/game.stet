@@ -100,8 +100,11 @@ pub type Order = barrier | hose | pump | take_back
 
 // Fails with a Refusal if the order can't be carried out on that tile.
 pub fn Game.give(edit self, order: Order, tile: Tile) {
-  // Only time changes the land.
-  claim identical(@land, old @land) and @tick == old @tick
+  // Only time changes the land and the town.
+  claim identical(@land, old @land) and @tick == old @tick and @homes == old @homes
+
+  // An order that's refused changes nothing.
+  claim if fails { identical(self, old self) }
 
   if @outcome() is not none { fail Refusal.game_over }
   match order {

@@ -90,6 +90,31 @@ test "barriers can be ordered in a pause, and are built once time runs" {
   expect player.wait(15).contains("barrier 3.0 m")
 }
 
+test "every order can be given in a pause, and does what it would while time runs" {
+  keys = "bDSwhpddhx"
+  var paused = Player.new(), running = Player.new()
+  expect paused.press(" {keys}").contains("Free pumps 2  Hose 20  To build 1")
+  _ = running.press(keys)
+  expect paused.app.is_paused and paused.app.game == running.app.game
+}
+
+test "nothing on the screen moves in a pause, with lava running and the crews at work" {
+  var player = Player.new()
+  _ = player.press("AbbbDDSwhp")
+  for _ in 0..150 { player.app.beat() }
+  _ = player.press(each(" ", "f "))
+  screen = player.frame().runs()
+  game = player.app.game
+  expect game.land.has_molten_lava() and game.hoses.spray().sum() > 0
+  expect not game.bulldozer.sites.is_empty()
+
+  _ = player.wait(10)
+  expect player.app.game == game and player.frame().runs() == screen
+  _ = player.press(" ")
+  _ = player.wait(1)
+  expect player.app.game.land != game.land
+}
+
 test "a refused order says why, for a few seconds" {
   var player = Player.new()
   expect player.press("DDDDb").contains("dry land")
