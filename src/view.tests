@@ -1,6 +1,8 @@
 // A Session runs the view with no terminal.
 import extra/tui { Frame }
-import ./grid { tile_at }
+import ./cell { Cell }
+import ./grid { column_of, row_of, tile_at }
+import ./screen { Shade, brightens, glyphs, shade_of }
 
 type Player { app: App, session: ui.Session }
 
@@ -45,6 +47,67 @@ test "the map shows the town, the docks and the fissure" {
   // The boat is at one of the three docks, and one of the five vents is about to erupt.
   expect screen.count("╥╥") == 2 and screen.count("◥◤") == 1
   expect screen.count("/\\") == 4 and screen.count("(!!)") == 1
+}
+
+// Returns each tile that has nothing drawn over it, and its color. On a screen of 120 by 34, a tile
+// is three pixels each way, and the middle one isn't blended with its neighbors.
+fn Player.bare_tiles(edit self) -> List<(Cell, Shade)> {
+  rows = glyphs(@frame())
+  var found = List<(Cell, Shade)>()
+  for tile, cell in @app.game.land.cells {
+    (x, y) = (3 * column_of(tile) + 1, 3 * row_of(tile) + 1)
+    glyph = rows[1 + y / 2][x]
+    if glyph.char != '▀' { continue }
+    found.push(
+      (cell, shade_of(if y % 2 == 0 { glyph.style.color } else { glyph.style.background }))
+    )
+  }
+
+  found
+}
+
+test "in the middle of a game, the screen shows each tile's own height or heat" {
+  var player = Player.new((120, 34))
+  while player.app.game.tick < 700 { player.app.beat() }
+  tiles = player.bare_tiles()
+  expect tiles.size > 700
+  for (cell, shade) in tiles {
+    if cell.surface() < 0 {
+      expect shade.is_blue()
+    } else if cell.lava > 0 {
+      expect shade.is_fiery()
+    } else if cell.rock > 0 {
+      expect shade.is_gray()
+    }
+  }
+
+  lava = tiles.filter(((cell, _)) => cell.surface() >= 0 and cell.lava > 0)
+  soil = tiles.filter(((cell, _)) => cell.surface() >= 0 and cell.lava + cell.rock == 0)
+  expect all_outshine(lava, cell => cell.heat > 7500, cell => cell.heat < 4000)
+  expect all_outshine(soil, cell => cell.surface() > 15_000, cell => cell.surface() < 2000)
+}
+
+// Whether there are tiles of both kinds, and all of the first are brighter than any of the second.
+fn all_outshine(
+  tiles: [(Cell, Shade)],
+  is_bright: fn(Cell) -> Bool,
+  is_dark: fn(Cell) -> Bool,
+) -> Bool {
+  dimmest =
+    tiles.filter(tile => is_bright(tile.0)).map(tile => tile.1.brightness()).min() else return false
+  brightest =
+    tiles.filter(tile => is_dark(tile.0)).map(tile => tile.1.brightness()).max() else return false
+  dimmest > brightest
+}
+
+test "the key to the colors runs from low to high, and from cool to hot" {
+  var player = Player.new()
+  expect player.press("").contains("low ██████ high  cool ██████ hot")
+  swatches = glyphs(player.frame())[21]
+    .filter(glyph => glyph.char == '█')
+    .map(glyph => shade_of(glyph.style.color))
+  expect brightens(swatches[..6]) and swatches[..6].all(shade => shade.green >= shade.red)
+  expect brightens(swatches[6..]) and swatches[6..].all(shade => shade.is_fiery())
 }
 
 test "arrows and letters move the cursor, and it stops at the edge" {

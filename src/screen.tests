@@ -1,0 +1,37 @@
+// Reads a frame as a player would see it.
+import extra/tui { Color, Frame, Style }
+
+pub data Shade { red: Int, green: Int, blue: Int }
+
+pub fn shade_of(color: Color) -> Shade {
+  :rgb(red, green, blue) = color else panic("{color} isn't one of the map's colors")
+  Shade { red, green, blue }
+}
+
+pub fn Shade.brightness(self) -> Int { (3 * @red + 6 * @green + @blue) / 10 }
+
+pub fn Shade.is_blue(self) -> Bool { @blue > @green and @blue > @red }
+
+// From red through orange to yellow.
+pub fn Shade.is_fiery(self) -> Bool { @red > @green and @red > @blue + 30 }
+
+pub fn Shade.is_gray(self) -> Bool {
+  max(@red, max(@green, @blue)) - min(@red, min(@green, @blue)) < 25
+}
+
+// Whether each is brighter than the last by enough to see.
+pub fn brightens(shades: [Shade]) -> Bool {
+  for at in 1..shades.size {
+    if shades[at].brightness() < shades[at - 1].brightness() + 5 { return false }
+  }
+
+  true
+}
+
+pub data Glyph { char: Char, style: Style }
+
+// Returns the characters of each row. Every one that the game draws is a column wide.
+pub fn glyphs(frame: Frame) -> List<List<Glyph>> {
+  frame.runs().map(row => row.flat_map(run => run.text.char_list()
+    .map(char => Glyph { char, style: run.style })))
+}
