@@ -19,7 +19,9 @@ pub type App {
   pub is_fast: Bool = false,
 }
 
-pub fn App.new(seed: u32) -> App { App { seed, game: Game.new(seed), cursor: tile_at(20, 6) } }
+pub fn App.new(seed: u32) -> App { App.on(seed, Game.new(seed)) }
+
+pub fn App.on(seed: u32, take game: Game) -> App { App { seed, game, cursor: tile_at(20, 6) } }
 
 // The cursor stops at the edges of the map.
 pub fn App.move_cursor(edit self, across: Int, down: Int) {

@@ -44,7 +44,7 @@ pub fn Game.new(seed: u32) -> Game {
   Game.on(coast, Eruption.new(coast.vents, edit rng))
 }
 
-fn Game.on(coast: Coast, take eruption: Eruption) -> Game {
+pub fn Game.on(coast: Coast, take eruption: Eruption) -> Game {
   land = Land.new(coast.heights)
   Game {
     passage: harbor.passage(land, coast.docks),

@@ -35,3 +35,17 @@ pub fn glyphs(frame: Frame) -> List<List<Glyph>> {
   frame.runs().map(row => row.flat_map(run => run.text.char_list()
     .map(char => Glyph { char, style: run.style })))
 }
+
+// Returns the column and row of each place where the text begins.
+pub fn places_of(frame: Frame, text: Str) -> List<(Int, Int)> {
+  wanted = text.char_list()
+  var places = List<(Int, Int)>()
+  for row, line in frame.text().lines() {
+    chars = line.char_list()
+    for column in 0..chars.size {
+      if chars[column..].first_items(wanted.size) == wanted { places.push((column, row)) }
+    }
+  }
+
+  places
+}

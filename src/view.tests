@@ -1,35 +1,7 @@
-// A Session runs the view with no terminal.
-import extra/tui { Frame }
 import ./cell { Cell }
 import ./grid { column_of, row_of, tile_at }
+import ./player { Player }
 import ./screen { Shade, brightens, glyphs, shade_of }
-
-type Player { app: App, session: ui.Session }
-
-fn Player.new(size: (Int, Int) = (80, 24)) -> Player {
-  Player { app: App.new(1), session: ui.Session.new(size) }
-}
-
-fn Player.frame(edit self) -> Frame {
-  edit app = @app
-  @session.render((edit provider) => with ui.View = edit provider { show(edit app) })
-}
-
-// Returns the text on the screen after these keys are typed.
-fn Player.press(edit self, keys: Str) -> Text {
-  @session.send_keys(keys)
-  @frame().text()
-}
-
-// Lets this many beats of the clock pass, and returns the text on the screen.
-fn Player.wait(edit self, beats: Int) -> Text {
-  for _ in 0..beats {
-    @session.advance(100ms)
-    _ = @frame()
-  }
-
-  @frame().text()
-}
 
 test "the map fills a terminal of any size" {
   (columns, rows) = each((80, 24), (131, 37), (50, 12))
@@ -51,10 +23,10 @@ test "the map shows the town, the docks and the fissure" {
 
 // Returns each tile that has nothing drawn over it, and its color. On a screen of 120 by 34, a tile
 // is three pixels each way, and the middle one isn't blended with its neighbors.
-fn Player.bare_tiles(edit self) -> List<(Cell, Shade)> {
-  rows = glyphs(@frame())
+fn bare_tiles(edit player: Player) -> List<(Cell, Shade)> {
+  rows = glyphs(player.frame())
   var found = List<(Cell, Shade)>()
-  for tile, cell in @app.game.land.cells {
+  for tile, cell in player.app.game.land.cells {
     (x, y) = (3 * column_of(tile) + 1, 3 * row_of(tile) + 1)
     glyph = rows[1 + y / 2][x]
     if glyph.char != '▀' { continue }
@@ -69,7 +41,7 @@ fn Player.bare_tiles(edit self) -> List<(Cell, Shade)> {
 test "in the middle of a game, the screen shows each tile's own height or heat" {
   var player = Player.new((120, 34))
   while player.app.game.tick < 700 { player.app.beat() }
-  tiles = player.bare_tiles()
+  tiles = bare_tiles(edit player)
   expect tiles.size > 700
   for (cell, shade) in tiles {
     if cell.surface() < 0 {

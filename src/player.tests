@@ -1,0 +1,42 @@
+// A player for the tests of the screen. A Session runs the view with no terminal.
+import extra/term_ui as ui
+import extra/tui { Frame }
+import ./app { App }
+import ./coast { Coast }
+import ./eruption { Eruption, Surge }
+import ./game { Game }
+import ./view
+
+pub data Player { app: App, session: ui.Session }
+
+pub fn Player.new(size: (Int, Int) = (80, 24)) -> Player {
+  Player { app: App.new(1), session: ui.Session.new(size) }
+}
+
+// Plays a game that the test has made up, at 80 by 24. A tile is then two columns wide, and the map
+// begins on the second row.
+pub fn Player.on(coast: Coast, surges: [Surge]) -> Player {
+  game = Game.on(coast, Eruption { surges })
+  Player { app: App.on(1, game), session: ui.Session.new((80, 24)) }
+}
+
+pub fn Player.frame(edit self) -> Frame {
+  edit app = @app
+  @session.render((edit provider) => with ui.View = edit provider { view.show(edit app) })
+}
+
+// Returns the text on the screen after these keys are typed.
+pub fn Player.press(edit self, keys: Str) -> Text {
+  @session.send_keys(keys)
+  @frame().text()
+}
+
+// Lets this many beats of the clock pass, and returns the text on the screen.
+pub fn Player.wait(edit self, beats: Int) -> Text {
+  for _ in 0..beats {
+    @session.advance(100ms)
+    _ = @frame()
+  }
+
+  @frame().text()
+}

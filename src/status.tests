@@ -1,0 +1,88 @@
+// What the player is told about the harbor, from the headline to the verdict.
+import extra/tui { Color }
+import ./coast { Coast }
+import ./eruption { Surge }
+import ./grid { tile_at, tile_count }
+import ./player { Player }
+import ./screen { glyphs, places_of }
+
+// The only water, from the dock to the edge of the map. It's 2 m deep, between high banks.
+const channel = [tile_at(20, 17), tile_at(20, 18), tile_at(20, 19)]
+
+// After a second, this much lava lands in the middle of the channel.
+fn channel_with(lava: Size) -> Player {
+  coast = Coast {
+    heights: List.filled_by(tile_count, tile => if channel.has(tile) {
+      -2 * meter
+    } else {
+      20 * meter
+    }),
+    docks: [channel[0]],
+    homes: [100, 101],
+    vents: [channel[1]],
+  }
+
+  Player.on(coast, [Surge { number: 1, vent: channel[1], start: 10, end: 11, rate: lava }])
+}
+
+// What the headline should say, going only by the heights in the channel.
+fn truth_about(game: Game) -> (Str, Color) {
+  cells = channel.map(tile => game.land.cells[tile])
+  if cells.any(cell => cell.rock >= 2 * meter) { return ("SEALED", :red) }
+  if cells.any(cell => cell.rock + cell.lava >= 2 * meter) {
+    ("BLOCKED", :red)
+  } else {
+    ("open", :green)
+  }
+}
+
+test "the headline follows the channel as it's blocked, and then drains or is sealed" {
+  (lava, course) = each((4500, "open BLOCKED open"), (9000, "open BLOCKED SEALED"))
+  var player = channel_with(lava), reports = List<Text>()
+  loop {
+    (word, color) = truth_about(copy player.app.game)
+    if reports.last() != word {
+      reports.push(word)
+      frame = player.frame()
+      [(column, 0)] = places_of(frame, "Channel {word} ") else panic("not {word}: {frame.text()}")
+      expect glyphs(frame)[0][column].style.color == color
+    }
+
+    if not player.app.is_running() { break }
+    player.app.beat()
+  }
+
+  expect reports.join(" ") == course
+}
+
+test "the boat sails only while the channel is open" {
+  var player = channel_with(9000)
+  expect player.press("").contains("◥◤")
+  expect not player.wait(11).contains("◥◤") and player.app.game.passage == :blocked
+}
+
+test "the verdict on a held harbor says so, and gives the full score" {
+  var player = channel_with(4500)
+  while player.app.is_running() { player.app.beat() }
+  screen = player.press("")
+  expect screen.contains("THE HARBOR HOLDS") and screen.contains("the boats put out to sea")
+  expect not screen.contains("LOST") and not screen.contains("No open water")
+  expect screen.contains("Homes saved 2 of 2   Score 200 ")
+  expect screen.contains("The eruption is over  ") and screen.contains("Channel open")
+}
+
+test "the verdict on a lost harbor says so, and gives a quarter of the score" {
+  var player = channel_with(9000)
+  while player.app.is_running() { player.app.beat() }
+  screen = player.press("")
+  expect screen.contains("THE HARBOR IS LOST") and screen.contains("No open water leads")
+  expect not screen.contains("HOLDS") and not screen.contains("put out to sea")
+  expect screen.contains("Homes saved 2 of 2   Score 50 ")
+}
+
+test "there's no verdict while the last lava is cooling, whether the channel is open or blocked" {
+  var player = channel_with(each(4500, 9000))
+  for _ in 0..50 { player.app.beat() }
+  screen = player.press("")
+  expect screen.contains("The last lava is cooling") and not screen.contains("THE HARBOR")
+}
