@@ -1,0 +1,98 @@
+// Where things are drawn. At 80 by 24, tile (x, y) begins at column 2x of row y + 1.
+import ./coast { Coast }
+import ./eruption { Surge }
+import ./grid { row_of, tile_at, tile_count }
+import ./player { Player }
+import ./screen { glyphs, places_of }
+
+const vents = [tile_at(10, 3), tile_at(30, 5), tile_at(4, 9)]
+
+// A plain above a strip of sea. A short surge comes from each vent in turn, and then from the first
+// again, 20 seconds apart.
+fn plain() -> Player {
+  coast = Coast {
+    heights: List.filled_by(tile_count, tile => if row_of(tile) >= 15 { -5000 } else { 1000 }),
+    docks: [tile_at(5, 15), tile_at(8, 15)],
+    homes: [tile_at(11, 3), tile_at(25, 12)],
+    vents: copy vents[..],
+  }
+
+  surges = List.filled_by(4, index => {
+    start = 50 + 200 * index
+    Surge { number: index + 1, vent: vents[index % 3], start, end: start + 20, rate: 400 }
+  })
+
+  Player.on(coast, surges)
+}
+
+fn frame_at(edit player: Player, tick: Int) -> Frame {
+  while player.app.game.tick < tick { player.app.beat() }
+  player.frame()
+}
+
+test "the vent that flashes before each surge is the one that then erupts" {
+  var player = plain()
+  for index, (column, row) in [(10, 3), (30, 5), (4, 9), (10, 3)] {
+    start = 50 + 200 * index
+    for tick in [max(start - 120, 0), start - 1] {
+      frame = frame_at(edit player, tick)
+      expect places_of(frame, "(!!)") == [(2 * column - 1, row + 1)]
+      expect frame.text().contains("Tremors! Surge {index + 1} of 4 in {(start - tick + 9) / 10}s")
+    }
+
+    erupting = frame_at(edit player, start + 1)
+    expect player.app.game.land.cells[tile_at(column, row)].heat > 9800
+    expect places_of(erupting, "(!!)").is_empty()
+    expect sparks.flat_map(spark => places_of(erupting, spark)) == [(2 * column, row)]
+    expect erupting.text().contains("Surge {index + 1} of 4, 2s to go")
+  }
+}
+
+test "no vent flashes or throws sparks between surges, or after the last" {
+  var player = plain()
+  (tick, forecast) = each((129, "The fissure is quiet"), (670, "The last lava is cooling"))
+  frame = frame_at(edit player, tick)
+  expect frame.text().contains(forecast)
+  expect places_of(frame, "/\\") == [(20, 4), (60, 6), (8, 10)]
+  expect sparks.all(spark => places_of(frame, spark).is_empty())
+}
+
+test "the warning does flash" {
+  var player = plain()
+  is_lit = [0, 4, 8].map(tick => glyphs(frame_at(edit player, tick))[4][20].style.reverse)
+  expect is_lit == [true, false, true]
+}
+
+test "homes and docks are drawn on their tiles, and a home that burns turns to ash" {
+  var player = plain()
+  before = player.frame()
+  expect places_of(before, "▟▙").has((50, 13)) and before.text().contains("Homes 2/2")
+  expect places_of(before, "◥◤") == [(10, 16)] and places_of(before, "╥╥") == [(16, 16)]
+
+  after = frame_at(edit player, 70)
+  expect places_of(after, "▟▙") == [(50, 13)] and places_of(after, "××") == [(22, 4)]
+  expect after.text().contains("Homes 1/2") and after.text().contains("Lava has taken a home.")
+}
+
+test "the cursor, a barrier site and a hose are drawn on the tiles that the orders went to" {
+  var player = plain()
+  _ = player.press("bdbbSshp")
+  frame = frame_at(edit player, 20)
+  expect player.app.game.bulldozer.sites == [tile_at(20, 6), tile_at(21, 6), tile_at(21, 6)]
+  expect places_of(frame, "▚1+2") == [(40, 7)]
+  expect player.app.game.hoses.lines[0].nozzle() == tile_at(21, 12)
+  expect places_of(frame, "[P●]") == [(41, 13)] and places_of(frame, "┃") == [(42, 14), (42, 15)]
+}
+
+test "spray is drawn only while a hose sprays, and only within its reach" {
+  var player = plain()
+  _ = player.press("Sshp")
+  expect drops(frame_at(edit player, 14)).is_empty()
+  falling = drops(frame_at(edit player, 15))
+  expect falling.size > 12
+    and falling.all(((column, row)) => 36 <= column <= 45 and 11 <= row <= 15)
+  _ = player.press("p")
+  expect drops(player.frame()).is_empty()
+}
+
+fn drops(frame: Frame) -> List<(Int, Int)> { places_of(frame, "' ") + places_of(frame, " ,") }
