@@ -1,3 +1,4 @@
+import ./eruption { ticks_per_second }
 import ./grid { tile_count }
 
 // Only tile 0 is water.
@@ -54,4 +55,22 @@ test "a barrier that lava has buried can be built on again" {
   bulldozer.order(land, 5)
   _ = bulldozer.work_for(edit land, ticks_per_lift)
   expect land.cells[5].barrier == 3000 and land.cells[5].floor() == 16_000
+}
+
+test "an order takes 6 seconds, and canceling a later one doesn't set it back" {
+  var land = field(), bulldozer = Bulldozer.new()
+  for tile in [5, 6] { bulldozer.order(land, tile) }
+  _ = bulldozer.work_for(edit land, 6 * ticks_per_second - 1)
+  bulldozer.cancel(6)
+  expect land == field()
+  _ = bulldozer.work_for(edit land, 1)
+  expect land.cells[5].earth == 3000 and bulldozer.sites.is_empty()
+}
+
+test "it can build on new land that lava has made in the sea" {
+  var land = field(), bulldozer = Bulldozer.new()
+  land.erupt(0, 1)
+  while land.has_molten_lava() { land.cool(List.filled(tile_count, u8(0))) }
+  bulldozer.order(land, 0)
+  expect bulldozer.sites == [0]
 }

@@ -41,6 +41,12 @@ test "spray, the sea and a thin flow all harden lava sooner" {
   expect ticks_to_harden(Cell { ..pool, lava: meter }, 0) < in_air
 }
 
+test "every jet adds to the chill, and the sea stops chilling once rock has filled it" {
+  expect ticks_to_harden(pool, 3) < ticks_to_harden(pool, 2)
+  on_new_land = Cell { ..pool, bedrock: -5 * meter, rock: 5 * meter }
+  expect ticks_to_harden(on_new_land, 0) == ticks_to_harden(pool, 0)
+}
+
 test "lava hardens into ground of the same height" {
   expect Cell { ..pool, heat: 1 }.cooled(0) == Cell { bedrock: 10 * meter, rock: 2 * meter }
 }

@@ -15,3 +15,11 @@ test "a seed always gives the same coast, and another seed a different one" {
   expect coast_for(7) == coast_for(7)
   expect coast_for(7).heights != coast_for(8).heights
 }
+
+test "some harbors open to the east, and some to the west" {
+  expect 5
+    <= List
+      .filled_by(20, seed => coast_for(u32(seed)))
+      .count(coast => column_of(coast.docks[0]) < 20)
+    <= 15
+}

@@ -54,3 +54,13 @@ test "every vent erupts, and the middle one twice, after tremors that point to i
     expect eruption.phase(surge.end) == if surge.number == 6 { :spent } else { :lull }
   }
 }
+
+test "each surge is stronger than the last, both in its rate and in all that it pours" (seed: u32) {
+  var rng = random.new(seed)
+  surges = Eruption.new([1, 2, 3, 4, 5], edit rng).surges
+  for at in 1..surges.size {
+    (last, next) = (surges[at - 1], surges[at])
+    expect next.rate > last.rate
+    expect next.rate * (next.end - next.start) > last.rate * (last.end - last.start)
+  }
+}

@@ -56,6 +56,39 @@ test "a barrier can't go on a home or a vent" {
   expect game.give(:barrier, 0) fails :on_vent
 }
 
+test "a barrier can't go on any of the five vents" {
+  var game = Game.new(1)
+  expect game.give(:barrier, game.eruption.surges[each(0..6)].vent) fails :on_vent
+}
+
+test "a barrier can go where a home has burned" {
+  surges = [(0, 50), (39, 3000)].map(((vent, start)) => eruption.Surge {
+    number: 1,
+    vent,
+    start,
+    end: start + 20,
+    rate: 420,
+  })
+
+  var game = Game { ..plain([1]), eruption: Eruption { surges } }
+  game.run(1000)
+  expect not game.homes[0].is_standing
+  game.give(:barrier, 1)
+  expect game.bulldozer.sites == [1]
+}
+
+test "taking back cancels a tile's barrier orders first, and its hose next, but no barrier" {
+  var game = plain([])
+  game.give(:barrier, 700)
+  game.run(60)
+  for order in [Order.hose, :barrier, :barrier, :take_back] { game.give(order, 700) }
+  expect game.bulldozer.sites.is_empty() and game.hoses.lines.size == 1
+  game.give(:take_back, 700)
+  expect game.hoses.lines.is_empty()
+  expect game.give(:take_back, 700) fails :nothing_there
+  expect game.land.cells[700].barrier == 3000
+}
+
 test "a low barrier is overtopped, and a higher one saves the home behind it" {
   lifts = each(1, 2)
   var game = plain([5])

@@ -1,3 +1,4 @@
+import ./eruption { ticks_per_second }
 import ./grid { tile_at }
 
 // Flat land, with the sea along the top row.
@@ -72,6 +73,24 @@ test "an order goes to the hose that ends on the tile" {
   hoses.lay(shore(), tile_at(5, 2))
   hoses.take_up(tile_at(5, 2))
   expect hoses.lines == one_jet().lines
+}
+
+test "where two hoses pass, an order goes to the one that has a pump" {
+  var hoses = Hoses.new()
+  for row in [3, 4] { hoses.lay(shore(), tile_at(5, row)) }
+  (pumped, idle) = each((3, 4), (4, 3))
+  hoses.switch_pump(tile_at(5, pumped))
+  hoses.take_up(tile_at(5, 1))
+  expect hoses.lines.map(hose => hose.nozzle()) == [tile_at(5, idle)]
+}
+
+test "one crew lays the hoses in turn, at two tiles a second" {
+  var hoses = Hoses.new()
+  for column in [5, 9] { hoses.lay(shore(), tile_at(column, 4)) }
+  for lengths in [[2, 0], [4, 0], [4, 2], [4, 4]] {
+    _ = hoses.work_for(shore(), ticks_per_second)
+    expect hoses.lines.map(hose => hose.laid - 1) == lengths
+  }
 }
 
 test "lava cuts a hose short, and it sprays on from there" {
