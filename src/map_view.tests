@@ -96,3 +96,30 @@ test "spray is drawn only while a hose sprays, and only within its reach" {
 }
 
 fn drops(frame: Frame) -> List<(Int, Int)> { places_of(frame, "' ") + places_of(frame, " ,") }
+
+test "a hose that isn't spraying shows its reach while the cursor is on its nozzle" {
+  var player = plain()
+  _ = player.press("Ssh")
+  dots = places_of(frame_at(edit player, 15), "·")
+  expect [(40, 11), (36, 13), (44, 13), (38, 15)].all(place => dots.has(place))
+  expect not player.press("W").contains("·")
+}
+
+test "spray turns to steam where it meets lava" {
+  var player = plain()
+  _ = player.press("DDshp")
+  expect not frame_at(edit player, 249).text().contains("▒")
+  frame = frame_at(edit player, 255)
+  expect places_of(frame, "▒░").has((60, 7)) or places_of(frame, "░▒").has((60, 7))
+}
+
+test "the verdict counts the homes that are left, and clears the last news" {
+  var player = plain()
+  while player.app.game.outcome() is none {
+    player.app.give(:pump)
+    player.app.beat()
+  }
+
+  screen = player.press("")
+  expect screen.contains("Homes saved 1 of 2   Score 100 ") and not screen.contains("A pump needs")
+}

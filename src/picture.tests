@@ -105,3 +105,24 @@ test "a tile's color is drawn where the tile is, whether the map is stretched or
   expect (fiery.map(place => place.1).min(), fiery.map(place => place.1).max())
     == (some(down.0), some(down.1))
 }
+
+test "the upper half of a character is the pixel to the north" {
+  land =
+    Land.new(List.filled_by(tile_count, tile => if row_of(tile) == 0 { 4 * meter } else { -meter }))
+
+  // A tile is three pixels high, so the shore runs through the middle of the second row.
+  shore = painted(land, (80, 30))[1][0].style
+  expect not shade_of(shore.color).is_blue() and shade_of(shore.background).is_blue()
+}
+
+test "a hill is lit from the top left, and casts its shade the other way" {
+  hill = tile_at(10, 10)
+  lines = painted(
+    Land.new(List.filled_by(tile_count, tile => if tile == hill { 8 * meter } else { 4 * meter })),
+    (120, 30),
+  )
+
+  // The middle pixels of the tiles on each side of it.
+  light = [(28, 15), (34, 15)].map(((column, row)) => shade_of(lines[row][column].style.background))
+  expect brightens(light.reversed())
+}

@@ -86,3 +86,29 @@ test "there's no verdict while the last lava is cooling, whether the channel is 
   screen = player.press("")
   expect screen.contains("The last lava is cooling") and not screen.contains("THE HARBOR")
 }
+
+test "the survey describes the tile under the cursor" {
+  var player = channel_with(0)
+  expect player.press("SS").contains("Height 20.0 m")
+  expect player.press("s").contains("Water 2.0 m deep")
+  expect player.press("d").contains("Height 20.0 m")
+}
+
+test "the headline says whether time is fast or paused" {
+  var player = channel_with(0)
+  for (keys, label) in [("", " HARBOR"), ("f", " FAST"), (" ", " PAUSED"), ("f ", " HARBOR")] {
+    expect player.press(keys).starts_with(label)
+  }
+}
+
+test "a retry or a new coast is offered only once the game is over" {
+  var player = channel_with(0)
+  playing = player.press(" rn")
+  expect playing.contains("b barrier") and not playing.contains("retry")
+  expect player.app.game == channel_with(0).app.game
+
+  _ = player.press(" ")
+  while player.app.is_running() { player.app.beat() }
+  over = player.press("\x1b")
+  expect over.contains("r retry  n new coast") and not over.contains("b barrier")
+}
