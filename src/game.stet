@@ -7,7 +7,7 @@ import ./eruption { Eruption, Phase }
 import ./flow_law { has_flowed }
 import ./grid { Tile }
 import ./harbor { Passage, is_free_of_rock, is_sailable }
-import ./hoses { Hoses }
+import ./hoses { Hoses, is_sound }
 import ./land { Land, has_erupted }
 import ./orders { Refusal, Setback }
 
@@ -152,6 +152,11 @@ pub fn Game.advance(edit self) -> List<Setback> {
           @land.cells[tile] == built.cells[tile].cooled(Jets(@hoses.jets_on(tile)))
         }
     }
+  }
+
+  // **Those jets come through sound hoses,** as the land now lies.
+  claim if (old self).outcome() is none {
+    every hose in @hoses.lines { is_sound(hose, @land) }
   }
 
   var setbacks = List<Setback>()
