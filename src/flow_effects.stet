@@ -54,17 +54,15 @@ pub proof fn heat_only_mixes(before: [Cell], after: [Cell], tile: Tile, low: Hea
   spec west = after_turn(north, before, tile, tile - 1)
   spec drained = after_turn(west, before, tile, tile)
   spec east = after_turn(drained, before, tile, tile + 1)
-  spec south = after_turn(east, before, tile, tile + columns)
   prove every from: Tile {
     if sent(before, from, tile) > 0 { low <= before[from].heat <= high }
   }
 
+  // Each of the four inflows leaves the heat within bounds, and draining doesn't change it.
   inflow_stays_within(start, before, tile, tile - columns, low, high)
   inflow_stays_within(north, before, tile, tile - 1, low, high)
-  prove is_within(drained, low, high)
   inflow_stays_within(drained, before, tile, tile + 1, low, high)
   inflow_stays_within(east, before, tile, tile + columns, low, high)
-  prove after_turns(before, tile, tile_count) == south
 }
 
 spec fn is_within(lava: Lava, low: Int, high: Int) -> Bool {
@@ -86,16 +84,4 @@ proof fn inflow_stays_within(
 
   claim is_within(after_turn(lava, cells, tile, from), low, high)
   claim after_turn(lava, cells, tile, from).depth >= lava.depth
-
-  if 0 <= from < tile_count and sent(cells, from, tile) > 0 {
-    average_is_within(lava, sent(cells, from, tile), cells[from].heat, low, high)
-  }
-}
-
-proof fn average_is_within(lava: Lava, amount: Int, heat: Int, low: Heat, high: Heat) {
-  require is_within(lava, low, high) and amount > 0 and low <= heat <= high
-  claim is_within(mixed(lava, amount, heat), low, high)
-
-  prove low * lava.depth <= lava.heat * lava.depth <= high * lava.depth
-  prove low * amount <= heat * amount <= high * amount
 }

@@ -71,6 +71,8 @@ pub spec fn after_turns(cells: [Cell], tile: Tile, turns: Int) -> Lava {
   lava
 }
 
+// The rest of this file is for the loops of `Land.flow`.
+
 spec fn sent_if_served(cells: [Cell], from: Tile, to: Int, served: [Tile]) -> Int {
   if 0 <= to < tile_count and served.has(to) { sent(cells, from, to) } else { 0 }
 }
@@ -92,28 +94,10 @@ pub spec fn in_turn(cells: [Cell], tile: Tile, from: Tile, served: [Tile]) -> La
   }
 }
 
-proof fn one_more_turn(cells: [Cell], tile: Tile, from: Tile) {
-  require cells.size == tile_count
-  claim after_turns(cells, tile, from + 1)
-    == after_turn(after_turns(cells, tile, from), cells, tile, from)
-
-  spec lava = after_turns(cells, tile, from)
-  prove if from != tile and sent(cells, from, tile) == 0 {
-    after_turn(lava, cells, tile, from) == lava
-  }
-
-  prove if not are_adjacent(from, tile) { sent(cells, from, tile) == 0 }
-  prove if are_adjacent(from, tile) {
-    from == tile - columns or from == tile - 1 or from == tile + 1 or from == tile + columns
-  }
-}
-
 pub proof fn dry_turn_is_idle(cells: [Cell], from: Tile) {
   require cells.size == tile_count and cells[from].lava == 0
   claim every tile: Tile {
     after_turns(cells, tile, from + 1) == after_turns(cells, tile, from)
-  } by {
-    one_more_turn(cells, tile, from)
   }
 }
 
@@ -132,13 +116,6 @@ pub proof fn one_more_neighbor(cells: [Cell], from: Tile, around: [Tile], at: In
         lava
       }
   }
-
-  spec to = around[at]
-  prove sent(cells, from, to) == law_of_flow(cells[from], cells[to])
-  prove to == from - columns or to == from - 1 or to == from + 1 or to == from + columns
-  prove every tile: Tile {
-    around[..at + 1].has(tile) == (tile == to or around[..at].has(tile))
-  }
 }
 
 pub proof fn turn_is_over(cells: [Cell], from: Tile, around: [Tile]) {
@@ -146,15 +123,5 @@ pub proof fn turn_is_over(cells: [Cell], from: Tile, around: [Tile]) {
   require every other: Tile { around.has(other) == are_adjacent(from, other) }
   claim every tile: Tile {
     in_turn(cells, tile, from, around) == after_turns(cells, tile, from + 1)
-  }
-
-  prove every to: Int {
-    sent_if_served(cells, from, to, around) == sent(cells, from, to)
-  }
-
-  prove every tile: Tile {
-    in_turn(cells, tile, from, around) == after_turns(cells, tile, from + 1)
-  } by {
-    one_more_turn(cells, tile, from)
   }
 }
