@@ -15,6 +15,7 @@
 ## Other rules that a player would notice
 - Lava, boats and hoses pass only between tiles that share a side, so a diagonal line is a full wall.
 - The sea is any water on the edge of the map. A way to it from one of the three docks is enough.
+- A hose can draw from any open water, even a pool that lava has cut off from the sea.
 - Lava on the seabed leaves the water open until it reaches sea level.
 - Lava can't leave the map, and ponds against its edges.
 - Any depth of lava burns a home or a hose.
@@ -22,6 +23,7 @@
 - Barrier orders on a tile that lava reaches are dropped. A barrier that's been built can't be removed, and one that lava has hardened over can be built on again.
 - One crew lays the hoses in turn, at two tiles a second. Moving a pump takes no time, and jets that overlap add up.
 - Lava cuts a hose back to the last tile before it, and the hose sprays on from there. It's lost if its intake is buried or its first tile burns. Lost hose and its pump go back to the store.
+- The bulldozer can build on land that lava has made in the sea, and where a home has burned.
 - Where hoses overlap, an order goes to one that ends on the tile, and then to one that has a pump.
 - Tremors give 12 seconds of warning, or 5 for the first surge. The first and last surges come from the middle vent.
 - The game stands still while the briefing or the question about quitting is open.

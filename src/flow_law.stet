@@ -1,5 +1,6 @@
-// What a tick of the law of flow does to the whole map, and what follows from that. None of this is
-// built into the program. `Land.flow` and `Game.advance` claim to do just what `has_flowed` says.
+// What a tick of the law of flow does to the whole map. None of this is built into the program.
+// `Land.flow` and `Game.advance` claim `has_flowed`, and flow_effects.stet says what follows from
+// it.
 import ./cell { Cell, law_of_flow }
 import ./grid { Tile, are_adjacent, columns, tile_count }
 
