@@ -1,6 +1,5 @@
 // What a tick of the law of flow does to the whole map. None of this is built into the program.
-// `Land.flow` and `Game.advance` claim `has_flowed`, and flow_effects.stet says what follows from
-// it.
+// `Land.flow` and `Game.advance` claim `has_flowed`, and flow_effects.stet says what that implies.
 import ./cell { Cell, law_of_flow }
 import ./grid { Tile, are_adjacent, columns, tile_count }
 

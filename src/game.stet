@@ -183,13 +183,6 @@ pub fn Game.advance(edit self) -> List<Setback> {
     and has_flowed(fed.cells, run.cells)
     and has_built(run, built, old @bulldozer.sites)
 
-  // Cooling moves no surface and melts nothing, so a sound hose stays sound.
-  prove every tile: Tile {
-    (was, now) = (built.cells[tile], @land.cells[tile])
-    now.bedrock + now.earth + now.rock + now.lava == was.bedrock + was.earth + was.rock + was.lava
-      and now.lava <= was.lava
-  }
-
   prove every tile: Tile {
     @land.cells[tile] == built.cells[tile].cooled(Jets(@hoses.jets_on(tile)))
   }

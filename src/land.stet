@@ -98,6 +98,13 @@ pub fn Land.flow(edit self) {
   }
 }
 
+spec fn is_no_less_solid(before: Cell, after: Cell) -> Bool {
+  after.bedrock == before.bedrock
+    and after.earth == before.earth
+    and after.rock + after.lava == before.rock + before.lava
+    and after.lava <= before.lava
+}
+
 // Lets the lava cool for a tick, given how many hoses are spraying each tile.
 pub fn Land.cool(edit self, spray: [Jets]) {
   require spray.size == tile_count
@@ -105,6 +112,9 @@ pub fn Land.cool(edit self, spray: [Jets]) {
 
   // **The law of cooling is applied to every tile.**
   claim every tile: Tile { @cells[tile] == (old @cells[tile]).cooled(spray[tile]) }
+
+  // It moves no surface and melts nothing, so a hose that was sound still is.
+  claim every tile: Tile { is_no_less_solid(old @cells[tile], @cells[tile]) }
 
   for tile in 0..tile_count { @cells[tile] = @cells[tile].cooled(spray[tile]) }
 }
