@@ -168,6 +168,36 @@ test "a ridge that spray made in one surge turns the next onto other homes" {
   expect sprayed.homes_standing() < untouched.homes_standing()
 }
 
+fn across(tile: Tile) -> Tile { grid.tile_at(39 - grid.column_of(tile), grid.row_of(tile)) }
+
+// The same new game, with east and west changed over.
+fn Game.mirror_image(self) -> Game {
+  coast = Coast {
+    heights: List.filled_by(tile_count, tile => @land.cells[across(tile)].bedrock),
+    docks: @docks.map(across),
+    homes: @homes.map(home => across(home.tile)),
+    vents: [],
+  }
+
+  surges = @eruption.surges.map(surge => eruption.Surge { ..surge, vent: across(surge.vent) })
+  Game.on(coast, Eruption { surges })
+}
+
+test "the same pumps do as well on a coast as on its mirror image" {
+  var game = Game.new(6), image = game.mirror_image()
+  for offset in [0, -3, 3] {
+    for order in [Order.hose, :pump] {
+      game.give(order, game.beside_valley(offset, 11))
+      image.give(order, image.beside_valley(offset, 11))
+    }
+  }
+
+  game.finish()
+  image.finish()
+  expect image.outcome() == game.outcome() and image.score() == game.score()
+  for tile, cell in game.land.cells { expect image.land.cells[across(tile)] == cell }
+}
+
 // Spreads the sea inward from the edges until it stops. It shares no code with the game's search.
 fn sea_reaches_a_dock(game: Game) -> Bool {
   var is_sea = List.filled(800, false), has_spread = true
