@@ -2,7 +2,7 @@
 // its list of sides, so a slip that's in both the law and the code would still break one of them.
 import ./cell { Cell, Heat, law_of_flow, max_heat }
 import ./flow_law { Lava, after_turn, after_turns, has_flowed, lava_on, mixed, sent }
-import ./grid { Tile, are_adjacent, columns, tile_count }
+import ./grid { Tile, are_adjacent, columns, rows, tile_count }
 
 spec fn top_of(cell: Cell) -> Int { cell.bedrock + cell.earth + cell.rock + cell.lava }
 
@@ -35,6 +35,31 @@ pub proof fn fresh_lava_spills_on_every_side(before: [Cell], after: [Cell], from
   prove sent(before, from, to) > 0
   prove from == to - columns or from == to - 1 or from == to + 1 or from == to + columns
   prove every other: Int { sent(before, to, other) == 0 }
+}
+
+pub spec data Mirror { swaps_columns: Bool, swaps_rows: Bool }
+
+spec fn Mirror.image_of(self, tile: Tile) -> Tile {
+  (column, row) = (tile % columns, tile / columns)
+  (if @swaps_rows { rows - 1 - row } else { row }) * columns
+    + if @swaps_columns { columns - 1 - column } else { column }
+}
+
+// **No direction is favored.** In a mirror image of the land, the lava does the mirror image of
+// what it did, in both depth and heat.
+pub proof fn mirror_images_flow_alike(
+  before: [Cell],
+  after: [Cell],
+  image_before: [Cell],
+  image_after: [Cell],
+  mirror: Mirror,
+  tile: Tile,
+) {
+  require before.size == tile_count and after.size == tile_count and has_flowed(before, after)
+  require image_before.size == tile_count and image_after.size == tile_count
+  require has_flowed(image_before, image_after)
+  require every other: Tile { image_before[mirror.image_of(other)] == before[other] }
+  claim image_after[mirror.image_of(tile)] == after[tile]
 }
 
 // **Lava carries its heat with it.** What's on a tile afterward is no hotter than the hottest lava

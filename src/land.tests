@@ -1,3 +1,4 @@
+import random
 import ./cell { meter }
 import ./grid { column_of, columns, row_of, tile_at }
 
@@ -70,7 +71,40 @@ test "on an even slope, it spreads as much to the left as to the right" {
   land.pour(200, 500)
   left = land.amount_where((column, _) => column < 20)
   right = land.amount_where((column, _) => column > 20)
-  expect left > 0 and (left - right).abs() < left / 50
+  expect left > 0 and left == right
+}
+
+// A walled square of rough ground in the top left corner, with pools of several ages on it.
+// `place` says where each column and row of the square goes.
+fn rough_corner(seed: u32, place: fn(Int, Int) -> Tile) -> Land {
+  var rng = random.new(seed), heights = List.filled(tile_count, 900 * meter)
+  spots = List.filled_by(36, spot => place(spot % 6, spot / 6))
+  for spot in spots { heights[spot] = rng.between(-3 * meter, 3 * meter) }
+
+  var land = Land.new(heights)
+  for _ in 0..4 {
+    for _ in 0..10 { land.erupt(spots[rng.below(36)], rng.below(9 * meter)) }
+    for _ in 0..3 { land.cool(List.filled(tile_count, Jets(3))) }
+  }
+
+  land
+}
+
+test "it runs the same way on any land, however that's turned or flipped" (seed: u32) {
+  var land = rough_corner(seed, (column, row) => tile_at(column, row))
+  var turned = rough_corner(seed, (column, row) => tile_at(5 - row, column))
+  var flipped = rough_corner(seed, (column, row) => tile_at(5 - column, row))
+  for _ in 0..3 {
+    land.flow()
+    turned.flow()
+    flipped.flow()
+  }
+
+  for spot in 0..36 {
+    (column, row) = (spot % 6, spot / 6)
+    expect turned.cells[tile_at(5 - row, column)] == land.cells[tile_at(column, row)]
+    expect flipped.cells[tile_at(5 - column, row)] == land.cells[tile_at(column, row)]
+  }
 }
 
 test "it piles up behind a barrier, and spills over only when it's higher" {
