@@ -84,7 +84,7 @@ pub fn Cell.add_lava(edit self, amount: Size, heat: Heat) {
 // What each of these takes from a tile in a tick, in heat times millimeters.
 const air_chill = 30_000
 const sea_chill = 90_000
-const jet_chill = 240_000
+const jet_chill = 260_000
 
 // Even the deepest pool loses this much heat in a tick, so every eruption comes to an end.
 const least_heat_loss = 13

@@ -1,7 +1,7 @@
 // What a player can count on after any tick of flow. These are worded without the law's formula or
 // its list of sides, so a slip that's in both the law and the code would still break one of them.
 import ./cell { Cell, Heat, law_of_flow, max_heat }
-import ./flow_law { Lava, after_turn, after_turns, has_flowed, lava_on, mixed, sent }
+import ./flow_law { Lava, after_trading, has_flowed, sent }
 import ./grid { Tile, are_adjacent, columns, rows, tile_count }
 
 spec fn top_of(cell: Cell) -> Int { cell.bedrock + cell.earth + cell.rock + cell.lava }
@@ -17,7 +17,7 @@ pub proof fn nothing_runs_uphill(before: [Cell], after: [Cell], tile: Tile) {
 
   claim after[tile].lava <= before[tile].lava
 
-  prove every other: Tile { sent(before, other, tile) == 0 }
+  prove every other: Tile { sent(before, other, tile).depth == 0 }
 }
 
 // **Lava spills over, in any direction.** If it's fresh and a meter and a half deep, and stands
@@ -32,9 +32,9 @@ pub proof fn fresh_lava_spills_on_every_side(before: [Cell], after: [Cell], from
   drop = top_of(before[from]) - top_of(before[to])
   product_grows(1500, 1500, min(before[from].lava, drop), drop)
   prove law_of_flow(before[from], before[to]) > 0
-  prove sent(before, from, to) > 0
+  prove sent(before, from, to).depth > 0
   prove from == to - columns or from == to - 1 or from == to + 1 or from == to + columns
-  prove every other: Int { sent(before, to, other) == 0 }
+  prove every other: Int { sent(before, to, other).depth == 0 }
 }
 
 pub spec data Mirror { swaps_columns: Bool, swaps_rows: Bool }
@@ -60,6 +60,41 @@ pub proof fn mirror_images_flow_alike(
   require has_flowed(image_before, image_after)
   require every other: Tile { image_before[mirror.image_of(other)] == before[other] }
   claim image_after[mirror.image_of(tile)] == after[tile]
+
+  side_trades_alike(before, image_before, mirror, tile, 0, -1)
+  side_trades_alike(before, image_before, mirror, tile, -1, 0)
+  side_trades_alike(before, image_before, mirror, tile, 1, 0)
+  side_trades_alike(before, image_before, mirror, tile, 0, 1)
+  prove after_trading(image_before, mirror.image_of(tile)) == after_trading(before, tile)
+}
+
+// What crosses the side of a tile that faces this way also crosses that side's image.
+proof fn side_trades_alike(
+  cells: [Cell],
+  image: [Cell],
+  mirror: Mirror,
+  tile: Tile,
+  across: Int,
+  down: Int,
+) {
+  require cells.size == tile_count and image.size == tile_count and across.abs() + down.abs() == 1
+  require every other: Tile { image[mirror.image_of(other)] == cells[other] }
+
+  spec side = tile + across + down * columns
+  spec twin = mirror.image_of(tile)
+  spec twin_side = twin
+    + (if mirror.swaps_columns { -across } else { across })
+    + (if mirror.swaps_rows { -down } else { down }) * columns
+  claim sent(image, twin, twin_side) == sent(cells, tile, side)
+  claim sent(image, twin_side, twin) == sent(cells, side, tile)
+
+  if 0 <= tile % columns + across < columns and 0 <= tile / columns + down < rows {
+    prove 0 <= side < tile_count and are_adjacent(tile, side)
+    prove mirror.image_of(side) == twin_side and are_adjacent(twin, twin_side)
+  } else {
+    prove not (0 <= side < tile_count and are_adjacent(tile, side))
+    prove not (0 <= twin_side < tile_count and are_adjacent(twin, twin_side))
+  }
 }
 
 // **Lava carries its heat with it.** What's on a tile afterward is no hotter than the hottest lava
@@ -74,39 +109,50 @@ pub proof fn heat_only_mixes(before: [Cell], after: [Cell], tile: Tile, low: Hea
 
   claim if after[tile].lava > 0 { low <= after[tile].heat <= high }
 
-  spec start = lava_on(before[tile])
-  spec north = after_turn(start, before, tile, tile - columns)
-  spec west = after_turn(north, before, tile, tile - 1)
-  spec drained = after_turn(west, before, tile, tile)
-  spec east = after_turn(drained, before, tile, tile + 1)
-  prove every from: Tile {
-    if sent(before, from, tile) > 0 { low <= before[from].heat <= high }
-  }
-
-  // Each of the four inflows leaves the heat within bounds, and draining doesn't change it.
-  inflow_stays_within(start, before, tile, tile - columns, low, high)
-  inflow_stays_within(north, before, tile, tile - 1, low, high)
-  inflow_stays_within(drained, before, tile, tile + 1, low, high)
-  inflow_stays_within(east, before, tile, tile + columns, low, high)
+  // What stays is within bounds, and so is each of the four inflows. So their sum is too.
+  stays_within(before, tile, low, high)
+  inflow_is_within(before, tile - columns, tile, low, high)
+  inflow_is_within(before, tile - 1, tile, low, high)
+  inflow_is_within(before, tile + 1, tile, low, high)
+  inflow_is_within(before, tile + columns, tile, low, high)
+  prove is_within(after_trading(before, tile), low, high)
+  average_is_within(after_trading(before, tile), low, high)
 }
 
 spec fn is_within(lava: Lava, low: Int, high: Int) -> Bool {
-  lava.depth == 0 or (lava.depth > 0 and low <= lava.heat <= high)
+  lava.depth >= 0 and low * lava.depth <= lava.warmth <= high * lava.depth
 }
 
-proof fn inflow_stays_within(
-  lava: Lava,
-  cells: [Cell],
-  tile: Tile,
-  from: Int,
-  low: Heat,
-  high: Heat,
-) {
-  require cells.size == tile_count and from != tile and is_within(lava, low, high)
-  require every other: Tile {
-    if sent(cells, other, tile) > 0 { low <= cells[other].heat <= high }
+proof fn average_is_within(lava: Lava, low: Heat, high: Heat) {
+  require is_within(lava, low, high)
+  claim if lava.depth > 0 { low <= lava.warmth / lava.depth <= high }
+}
+
+proof fn inflow_is_within(cells: [Cell], from: Int, to: Tile, low: Heat, high: Heat) {
+  require cells.size == tile_count
+  require if 0 <= from < tile_count and are_adjacent(from, to) and cells[from].lava > 0 {
+    low <= cells[from].heat <= high
   }
 
-  claim is_within(after_turn(lava, cells, tile, from), low, high)
-  claim after_turn(lava, cells, tile, from).depth >= lava.depth
+  claim is_within(sent(cells, from, to), low, high)
+}
+
+proof fn stays_within(cells: [Cell], tile: Tile, low: Heat, high: Heat) {
+  require cells.size == tile_count
+  require if cells[tile].lava > 0 { low <= cells[tile].heat <= high }
+
+  spec (north, south) = (sent(cells, tile, tile - columns), sent(cells, tile, tile + columns))
+  spec (west, east) = (sent(cells, tile, tile - 1), sent(cells, tile, tile + 1))
+  spec left = Lava {
+    depth: cells[tile].lava - north.depth - west.depth - east.depth - south.depth,
+    warmth: cells[tile].lava * cells[tile].heat
+      - north.warmth
+      - west.warmth
+      - east.warmth
+      - south.warmth,
+  }
+
+  claim is_within(left, low, high)
+
+  prove left.depth >= 0 and left.warmth == left.depth * cells[tile].heat
 }

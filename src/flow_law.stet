@@ -4,10 +4,13 @@ import ./cell { Cell, law_of_flow }
 import ./grid { Tile, are_adjacent, columns, tile_count }
 
 // Every tile has traded lava with each tile that shares a side with it, and nothing else has
-// changed.
+// changed. What a tile keeps and what it gains take their average heat, by depth.
 pub spec fn has_flowed(before: [Cell], after: [Cell]) -> Bool {
   has_same_ground(before, after) and every tile: Tile {
-    lava_on(after[tile]) == after_turns(before, tile, tile_count)
+    lava = after_trading(before, tile)
+    after[tile].lava == lava.depth
+      and after[tile].heat
+        == if lava.depth > 0 { lava.warmth / lava.depth } else { before[tile].heat }
   }
 }
 
@@ -17,87 +20,84 @@ pub spec fn has_same_ground(before: [Cell], after: [Cell]) -> Bool {
   }
 }
 
-pub spec data Lava { depth: Int, heat: Int }
+// Warmth is depth times heat, so it adds up when lava runs together.
+pub spec data Lava { depth: Int, warmth: Int }
 
-pub spec fn lava_on(cell: Cell) -> Lava { Lava { depth: cell.lava, heat: cell.heat } }
+pub spec fn lava_on(cell: Cell) -> Lava { Lava { depth: cell.lava, warmth: cell.lava * cell.heat } }
 
-// How much lava runs from a tile to a position, which may be off the map.
-pub spec fn sent(cells: [Cell], from: Tile, to: Int) -> Int {
+spec fn no_lava() -> Lava { Lava { depth: 0, warmth: 0 } }
+
+spec fn Lava.traded(self, gained: Lava, lost: Lava) -> Lava {
+  Lava { depth: @depth + gained.depth - lost.depth, warmth: @warmth + gained.warmth - lost.warmth }
+}
+
+// The lava that runs from one position to another. Either may be off the map.
+pub spec fn sent(cells: [Cell], from: Int, to: Int) -> Lava {
   opaque
-
-  claim if cells.size == tile_count { 0 <= 4 * result <= cells[from].lava }
-
-  if cells.size == tile_count and 0 <= to < tile_count and are_adjacent(from, to) {
-    law_of_flow(cells[from], cells[to])
+  if cells.size == tile_count
+      and 0 <= from < tile_count
+      and 0 <= to < tile_count
+      and are_adjacent(from, to) {
+    depth = law_of_flow(cells[from], cells[to])
+    Lava { depth, warmth: depth * cells[from].heat }
   } else {
-    0
+    no_lava()
   }
 }
 
-// Lava that runs together takes the average heat, by depth.
-pub spec fn mixed(lava: Lava, amount: Int, heat: Int) -> Lava {
+// The lava on a tile once it has traded with the north, the west, the east and the south.
+pub spec fn after_trading(cells: [Cell], tile: Tile) -> Lava {
   opaque
-  if amount <= 0 or lava.depth < 0 { return lava }
-  depth = lava.depth + amount
-  Lava { depth, heat: (lava.heat * lava.depth + heat * amount) / depth }
+  lava_on(cells[tile])
+    .traded(sent(cells, tile - columns, tile), sent(cells, tile, tile - columns))
+    .traded(sent(cells, tile - 1, tile), sent(cells, tile, tile - 1))
+    .traded(sent(cells, tile + 1, tile), sent(cells, tile, tile + 1))
+    .traded(sent(cells, tile + columns, tile), sent(cells, tile, tile + columns))
 }
 
-// What becomes of the lava on `tile` when `from` has its turn to send.
-pub spec fn after_turn(lava: Lava, cells: [Cell], tile: Tile, from: Int) -> Lava {
-  opaque
-  if from == tile {
-    sent_away = sent(cells, tile, tile - columns)
-      + sent(cells, tile, tile - 1)
-      + sent(cells, tile, tile + 1)
-      + sent(cells, tile, tile + columns)
-    Lava { ..lava, depth: lava.depth - sent_away }
-  } else if 0 <= from < tile_count {
-    mixed(lava, sent(cells, from, tile), cells[from].heat)
-  } else {
-    lava
-  }
+// The rest of this file is for the loops of `Land.flow`. The tiles before `turn` have sent all that
+// they will, and that one has sent to those in `served`.
+
+spec fn sent_so_far(cells: [Cell], from: Int, to: Int, turn: Int, served: [Tile]) -> Lava {
+  is_done = from < turn or (from == turn and 0 <= to < tile_count and served.has(to))
+  if is_done { sent(cells, from, to) } else { no_lava() }
 }
 
-// The lava on a tile once this many tiles have had their turn, in reading order. The order changes
-// no depth, but it has a slight effect on how heat is mixed.
-pub spec fn after_turns(cells: [Cell], tile: Tile, turns: Int) -> Lava {
-  opaque
-  var lava = lava_on(cells[tile])
-  if tile - columns < turns { lava = after_turn(lava, cells, tile, tile - columns) }
-  if tile - 1 < turns { lava = after_turn(lava, cells, tile, tile - 1) }
-  if tile < turns { lava = after_turn(lava, cells, tile, tile) }
-  if tile + 1 < turns { lava = after_turn(lava, cells, tile, tile + 1) }
-  if tile + columns < turns { lava = after_turn(lava, cells, tile, tile + columns) }
-  lava
+spec fn Lava.traded_so_far(
+  self,
+  cells: [Cell],
+  tile: Tile,
+  side: Int,
+  turn: Int,
+  served: [Tile],
+) -> Lava {
+  @traded(
+    sent_so_far(cells, side, tile, turn, served),
+    sent_so_far(cells, tile, side, turn, served),
+  )
 }
 
-// The rest of this file is for the loops of `Land.flow`.
-
-spec fn sent_if_served(cells: [Cell], from: Tile, to: Int, served: [Tile]) -> Int {
-  if 0 <= to < tile_count and served.has(to) { sent(cells, from, to) } else { 0 }
+pub spec fn so_far(cells: [Cell], tile: Tile, turn: Int, served: [Tile]) -> Lava {
+  opaque
+  lava_on(cells[tile])
+    .traded_so_far(cells, tile, tile - columns, turn, served)
+    .traded_so_far(cells, tile, tile - 1, turn, served)
+    .traded_so_far(cells, tile, tile + 1, turn, served)
+    .traded_so_far(cells, tile, tile + columns, turn, served)
 }
 
-// The lava on a tile in the middle of the turn of `from`, which has sent to those in `served`.
-pub spec fn in_turn(cells: [Cell], tile: Tile, from: Tile, served: [Tile]) -> Lava {
-  opaque
-  lava = after_turns(cells, tile, from)
-  if tile == from {
-    sent_away = sent_if_served(cells, from, from - columns, served)
-      + sent_if_served(cells, from, from - 1, served)
-      + sent_if_served(cells, from, from + 1, served)
-      + sent_if_served(cells, from, from + columns, served)
-    Lava { ..lava, depth: lava.depth - sent_away }
-  } else if served.has(tile) {
-    mixed(lava, sent(cells, from, tile), cells[from].heat)
-  } else {
-    lava
+pub proof fn first_and_last_turns(cells: [Cell]) {
+  require cells.size == tile_count
+  claim every tile: Tile { so_far(cells, tile, 0, []) == lava_on(cells[tile]) }
+  claim every tile: Tile {
+    so_far(cells, tile, tile_count, []) == after_trading(cells, tile)
   }
 }
 
 pub proof fn dry_turn_is_idle(cells: [Cell], from: Tile) {
   require cells.size == tile_count and cells[from].lava == 0
   claim every tile: Tile {
-    after_turns(cells, tile, from + 1) == after_turns(cells, tile, from)
+    so_far(cells, tile, from + 1, []) == so_far(cells, tile, from, [])
   }
 }
 
@@ -105,16 +105,11 @@ pub proof fn one_more_neighbor(cells: [Cell], from: Tile, around: [Tile], at: In
   require cells.size == tile_count and 0 <= at < around.size
   require are_adjacent(from, around[at]) and not around[..at].has(around[at])
   claim every tile: Tile {
-    lava = in_turn(cells, tile, from, around[..at])
-    amount = law_of_flow(cells[from], cells[around[at]])
-    in_turn(cells, tile, from, around[..at + 1])
-      == if tile == from {
-        Lava { ..lava, depth: lava.depth - amount }
-      } else if tile == around[at] {
-        mixed(lava, amount, cells[from].heat)
-      } else {
-        lava
-      }
+    moved = sent(cells, from, around[at])
+    so_far(cells, tile, from, around[..at + 1]) == so_far(cells, tile, from, around[..at]).traded(
+      if tile == around[at] { moved } else { no_lava() },
+      if tile == from { moved } else { no_lava() },
+    )
   }
 }
 
@@ -122,6 +117,6 @@ pub proof fn turn_is_over(cells: [Cell], from: Tile, around: [Tile]) {
   require cells.size == tile_count
   require every other: Tile { around.has(other) == are_adjacent(from, other) }
   claim every tile: Tile {
-    in_turn(cells, tile, from, around) == after_turns(cells, tile, from + 1)
+    so_far(cells, tile, from, around) == so_far(cells, tile, from + 1, [])
   }
 }

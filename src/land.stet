@@ -1,6 +1,6 @@
 // The ground and the lava of the whole map. Nothing outside this module can change either.
 import ./cell { Cell, Jets, max_heat, outflow }
-import ./flow_law { after_turns, has_flowed, has_same_ground, in_turn, lava_on, mixed }
+import ./flow_law { Lava, has_flowed, has_same_ground, sent, so_far }
 import ./grid { Tile, are_adjacent, neighbors, tile_count }
 
 pub type Cells = List<Cell> where it.size == tile_count
@@ -29,8 +29,13 @@ pub fn Land.has_molten_lava(self) -> Bool { @cells.any(cell => cell.lava > 0) }
 // The vent has this much more lava, which came at full heat, and nothing else has changed.
 pub spec fn has_erupted(before: [Cell], after: [Cell], vent: Tile, amount: Int) -> Bool {
   has_same_ground(before, after) and every tile: Tile {
-    lava_on(after[tile])
-      == mixed(lava_on(before[tile]), if tile == vent { amount } else { 0 }, max_heat)
+    (was, now) = (before[tile], after[tile])
+    if tile == vent and amount > 0 {
+      now.lava == was.lava + amount
+        and now.heat == (was.heat * was.lava + max_heat * amount) / (was.lava + amount)
+    } else {
+      now == was
+    }
   }
 }
 
@@ -69,10 +74,12 @@ pub fn Land.flow(edit self) {
     if is_above_the_lava(old @cells, tile) { @cells[tile].lava <= old @cells[tile].lava }
   }
 
+  // Heat is carried as warmth, which is depth times heat, and averaged only once all has moved.
   before = copy @cells
+  var warmth = before.map(cell => cell.lava * cell.heat)
+  proof flow_law.first_and_last_turns(before)
   for from in 0..tile_count {
-    invariant has_same_ground(before, @cells)
-    invariant every tile: Tile { lava_on(@cells[tile]) == after_turns(before, tile, from) }
+    invariant has_moved(before, @cells, warmth, from, [])
 
     if before[from].lava == 0 {
       proof flow_law.dry_turn_is_idle(before, from)
@@ -81,20 +88,33 @@ pub fn Land.flow(edit self) {
 
     around = neighbors(from)
     for at, to in around {
-      invariant has_same_ground(before, @cells)
-      invariant every tile: Tile {
-        lava_on(@cells[tile]) == in_turn(before, tile, from, around[..at])
-      }
+      invariant has_moved(before, @cells, warmth, from, around[..at])
 
       proof flow_law.one_more_neighbor(before, from, around, at)
-      spec waiting = lava_on(@cells[to])
       amount = outflow(before[from], before[to])
+      carried = amount * before[from].heat
+      prove sent(before, from, to) == Lava { depth: amount, warmth: carried }
       @cells[from].lava -= amount
-      @cells[to].add_lava(amount, before[from].heat)
-      prove lava_on(@cells[to]) == mixed(waiting, amount, before[from].heat)
+      @cells[to].lava += amount
+      warmth[from] -= carried
+      warmth[to] += carried
     }
 
     proof flow_law.turn_is_over(before, from, around)
+  }
+
+  for tile, edit cell in @cells {
+    if cell.lava > 0 { cell.heat = warmth[tile] / cell.lava }
+  }
+}
+
+// Each tile has the depth and the warmth that it should at this point of the flow, and its old
+// heat.
+spec fn has_moved(before: [Cell], cells: [Cell], warmth: [Int], turn: Int, served: [Tile]) -> Bool {
+  warmth.size == tile_count and every tile: Tile {
+    cells[tile] == Cell { ..before[tile], lava: cells[tile].lava }
+      and Lava { depth: cells[tile].lava, warmth: warmth[tile] }
+        == so_far(before, tile, turn, served)
   }
 }
 

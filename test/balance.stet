@@ -23,5 +23,5 @@ fn harbors_held(offsets: [Int]) -> Int {
 
 fn main() {
   (idle, pumped) = (harbors_held([]), harbors_held([0, -3, 3]))
-  if (idle, pumped) != (1, 44) { panic("doing nothing held {idle}, and fixed pumps {pumped}") }
+  if (idle, pumped) != (1, 42) { panic("doing nothing held {idle}, and fixed pumps {pumped}") }
 }
