@@ -168,6 +168,17 @@ test "a hose is laid to the cursor, and sprays when it has a pump" {
   expect player.press("x").contains("Free pumps 3  Hose 24")
 }
 
+test "two hoses that lava has driven back along one line can each have a pump" {
+  var player = Player.new()
+  _ = player.press("ddshpsshp")
+  for _ in 0..130 { player.app.beat() }
+  expect player.app.game.hoses.lines.map(hose => hose.path.size < 7) == [true, true]
+
+  expect player.press("\tp\tp").contains("Free pumps 3")
+  expect player.press("\tp\tp").contains("Free pumps 1")
+  expect player.press("").count("P●") == 2
+}
+
 test "Tab goes round the nozzles" {
   var player = Player.new()
   _ = player.press("\tShddhW")
