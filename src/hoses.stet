@@ -34,6 +34,12 @@ spec fn is_joined(path: [Tile]) -> Bool {
   every i in 1..path.size { are_adjacent(path[i - 1], path[i]) }
 }
 
+spec fn end_apart(hoses: [Hose]) -> Bool {
+  every j in 0..hoses.size {
+    every i in 0..j { hoses[i].nozzle() != hoses[j].nozzle() }
+  }
+}
+
 // Whether the intake is under water, and no lava lies on the rest of the hose.
 pub spec fn is_sound(hose: Hose, land: Land) -> Bool {
   land.cells[hose.path[0]].surface() < 0
@@ -47,6 +53,8 @@ pub type Hoses { pub readonly lines: List<Hose> = [], progress: Size = 0 }
   claim @lines.sum(hose => hose.path.size - 1) <= hose_stock
   // **No hose has a gap in it.**
   claim every hose in @lines { is_joined(hose.path) }
+  // **Each hose has a nozzle tile to itself,** where the player can see it and give it orders.
+  claim end_apart(@lines)
 
 pub fn Hoses.new() -> Hoses { Hoses {} }
 
@@ -76,6 +84,13 @@ fn Hoses.index_at(self, tile: Tile) -> Size? {
 
 // Puts a free pump on the hose at this tile, or frees the one that it has.
 pub fn Hoses.switch_pump(edit self, tile: Tile) {
+  // **Any hose can be given a free pump,** or have its own freed, by an order at its nozzle.
+  claim @lines.size == old @lines.size and every at, hose in old @lines {
+    if hose.nozzle() == tile and (hose.has_pump or (old self).free_pumps() > 0) {
+      succeeds and @lines[at].has_pump != hose.has_pump
+    }
+  }
+
   index = @index_at(tile) else fail Refusal.no_hose
   if not @lines[index].has_pump and @free_pumps() == 0 { fail Refusal.out_of_pumps }
   @lines[index].has_pump = not @lines[index].has_pump
