@@ -9,7 +9,7 @@
 3. Hardened rock stays where it is, and later lava has to get over it or around it.
 4. Spraying lava never makes it hotter, and cooler lava never runs faster.
 5. I lose the harbor only when no open water connects the docks to the sea, and I win only when some does.
-6. I never have more pumps at work than the town owns, and water only comes through an unbroken hose from the shore.
+6. I never have more pumps at work than the town owns, and I can put a free one on any hose. Water only comes through an unbroken hose from the shore.
 7. Nothing moves while I've paused, and I can still give orders.
 
 ## Other rules that a player would notice
@@ -22,9 +22,9 @@
 - Barriers and nozzles need dry ground with no molten lava. A barrier can't go on a standing home or a vent.
 - Barrier orders on a tile that lava reaches are dropped. A barrier that's been built can't be removed, and one that lava has hardened over can be built on again.
 - One crew lays the hoses in turn, at two tiles a second. Moving a pump takes no time, and jets that overlap add up.
-- Lava cuts a hose back to the last tile before it, and the hose sprays on from there. It's lost if its intake is buried or its first tile burns. Lost hose and its pump go back to the store.
+- Lava cuts a hose back to the last tile before it where no other hose ends, and the hose sprays on from there. It's lost if there's no such tile on land, or if its intake is buried. Lost hose and its pump go back to the store.
 - The bulldozer can build on land that lava has made in the sea, and where a home has burned.
-- Where hoses overlap, an order goes to one that ends on the tile, and then to one that has a pump.
+- Where hoses overlap, an order goes to the one that ends on the tile, and then to one that has a pump.
 - Tremors give 12 seconds of warning, or 5 for the first surge. The first and last surges come from the middle vent.
 - The game stands still while the briefing or the question about quitting is open.
 - "New coast" plays the next seed. Nothing is saved.

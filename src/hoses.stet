@@ -102,18 +102,20 @@ pub fn Hoses.take_up(edit self, tile: Tile) {
   @lines.remove(index)
 }
 
-// Returns what the lava has left of a hose. Its crew falls back to the last tile before the lava.
-fn remains_of(hose: Hose, land: Land) -> Hose? {
+// Returns what the lava has left of a hose. Its crew falls back to the last tile before the lava
+// that isn't `taken` by a nozzle.
+fn remains_of(hose: Hose, land: Land, taken: [Tile]) -> Hose? {
   claim if result is some(rest) {
     is_sound(rest, land) and rest.path.is_prefix_of(hose.path) and rest.has_pump == hose.has_pump
   }
 
+  claim if result is some(rest) { rest == hose or not taken.has(rest.nozzle()) }
   claim if is_sound(hose, land) { result == some(hose) }
 
   if not land.cells[hose.path[0]].is_open_water() { return none }
   burned = hose.path[1..].find_where(tile => land.cells[tile].lava > 0) else return hose
-  if burned == 0 { return none }
-  Hose { ..hose, path: hose.path[..=burned], laid: min(hose.laid, burned + 1) }
+  length = 1 + try hose.path[1..=burned].find_last_where(tile => not taken.has(tile))
+  Hose { ..hose, path: hose.path[..=length], laid: min(hose.laid, length + 1) }
 }
 
 fn Hoses.take_damage(edit self, land: Land, edit setbacks: List<Setback>) {
@@ -124,8 +126,13 @@ fn Hoses.take_damage(edit self, land: Land, edit setbacks: List<Setback>) {
     invariant kept.count(each => each.has_pump) <= @lines[..at].count(each => each.has_pump)
     invariant kept.sum(each => each.path.size - 1) <= @lines[..at].sum(each => each.path.size - 1)
     invariant every each in kept { is_joined(each.path) and is_sound(each, land) }
+    invariant end_apart(kept)
+    invariant every each in kept {
+      every later in at..@lines.size { each.nozzle() != @lines[later].nozzle() }
+    }
 
-    rest = remains_of(hose, land) else {
+    taken = kept.map(each => each.nozzle()) + @lines[at + 1..].map(each => each.nozzle())
+    rest = remains_of(hose, land, taken) else {
       setbacks.push(:hose_lost)
       continue
     }

@@ -100,6 +100,16 @@ test "lava cuts a hose short, and it sprays on from there" {
   expect hoses.lines == [Hose { path: [5, 45, 85], laid: 3, has_pump: true }]
 }
 
+test "a hose that's cut back to another's nozzle falls back further, or is lost if it can't" {
+  other = each(1..=3)
+  var land = shore(), hoses = Hoses.new()
+  for row in each([other, 5], [5, other]) { hoses.lay(land, tile_at(5, row)) }
+  land.erupt(tile_at(5, other + 1), 1)
+  _ = hoses.work_for(land, 1)
+  expect hoses.lines.map(hose => row_of(hose.nozzle())).sorted()
+    == if other == 1 { [1][..] } else { [other - 1, other][..] }
+}
+
 test "a hose is lost with its intake or its first length, and its pump is freed" {
   var land = shore(), hoses = one_jet()
   land.erupt(each(5, 45), 1000)
