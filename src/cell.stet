@@ -124,13 +124,31 @@ pub proof fn cooler_lava_is_no_faster(from: Cell, to: Cell, cooler: Heat) {
   claim outflow(Cell { ..from, heat: cooler }, to) <= outflow(from, to)
 }
 
-// However high a barrier is, fresh lava that stands a meter and a half above it spills over.
-pub proof fn fresh_lava_spills(from: Cell, to: Cell) {
-  require from.is_earthly() and to.is_earthly()
-  require from.heat == max_heat and from.lava >= 1500 and from.surface() >= to.surface() + 1500
-  claim outflow(from, to) > 0
+// Whether lava is sure to run, given the lesser of its depth and its drop. A meter and a half will
+// do for hot lava, and two and a half for any that isn't about to harden.
+pub spec fn is_piled_up(height: Int, heat: Heat) -> Bool {
+  (height >= 1500 and heat >= 7500) or (height >= 2500 and heat >= 200)
+}
 
-  drop = from.surface() - to.surface()
-  depth = from.surface() - max(from.floor(), to.floor())
-  proof product_grows(1500, 1500, depth, drop)
+// However high a barrier is, lava that piles up above it spills over.
+pub proof fn piled_lava_spills(from: Cell, to: Cell) {
+  spec (bed, sill) = (from.bedrock + from.earth + from.rock, to.bedrock + to.earth + to.rock)
+  spec drop = bed + from.lava - (sill + to.lava)
+
+  require is_piled_up(min(from.lava, drop), from.heat)
+
+  claim law_of_flow(from, to) > 0
+
+  spec depth = bed + from.lava - max(bed, sill)
+  spec strength = hot_strength + strength_per_lost_heat * (max_heat - from.heat)
+  spec push = max(depth * drop - strength, 0)
+  prove push * from.heat >= viscosity by {
+    if from.heat >= 7500 {
+      product_grows(1500, 1500, depth, drop)
+      product_grows(225_000, 7500, push, from.heat)
+    } else {
+      product_grows(2500, 2500, depth, drop)
+      product_grows(850_000, 200, push, from.heat)
+    }
+  }
 }

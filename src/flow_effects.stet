@@ -1,6 +1,6 @@
 // What a player can count on after any tick of flow. These are worded without the law's formula or
 // its list of sides, so a slip that's in both the law and the code would still break one of them.
-import ./cell { Cell, Heat, law_of_flow, max_heat }
+import ./cell { Cell, Heat, is_piled_up, piled_lava_spills }
 import ./flow_law { Lava, after_trading, has_flowed, sent }
 import ./grid { Tile, are_adjacent, columns, rows, tile_count }
 
@@ -20,18 +20,19 @@ pub proof fn nothing_runs_uphill(before: [Cell], after: [Cell], tile: Tile) {
   prove every other: Tile { sent(before, other, tile).depth == 0 }
 }
 
-// **Lava spills over, in any direction.** If it's fresh and a meter and a half deep, and stands
-// that far above a bare tile next to it, some runs onto that tile.
-pub proof fn fresh_lava_spills_on_every_side(before: [Cell], after: [Cell], from: Tile, to: Tile) {
+// **Lava spills over, in any direction.** If it's deep enough for its heat, and stands that far
+// above a bare tile next to it, some runs onto that tile.
+pub proof fn piled_lava_spills_on_every_side(before: [Cell], after: [Cell], from: Tile, to: Tile) {
   require before.size == tile_count and after.size == tile_count and has_flowed(before, after)
   require are_adjacent(from, to) and before[to].lava == 0
-  require before[from].heat == max_heat and before[from].lava >= 1500
-  require top_of(before[from]) >= top_of(before[to]) + 1500
+
+  spec drop = top_of(before[from]) - top_of(before[to])
+
+  require is_piled_up(min(before[from].lava, drop), before[from].heat)
+
   claim after[to].lava > 0
 
-  drop = top_of(before[from]) - top_of(before[to])
-  product_grows(1500, 1500, min(before[from].lava, drop), drop)
-  prove law_of_flow(before[from], before[to]) > 0
+  piled_lava_spills(before[from], before[to])
   prove sent(before, from, to).depth > 0
   prove from == to - columns or from == to - 1 or from == to + 1 or from == to + columns
   prove every other: Int { sent(before, to, other).depth == 0 }

@@ -168,6 +168,27 @@ test "a ridge that spray made in one surge turns the next onto other homes" {
   expect sprayed.homes_standing() < untouched.homes_standing()
 }
 
+fn is_sure_to_spill(land: Land, tile: Tile) -> Bool {
+  here = land.cells[tile]
+  here.lava >= 2500
+    and here.heat >= 200
+    and grid.neighbors(tile)
+      .any(next => land.cells[next].lava == 0 and land.cells[next].floor() + 2500 <= here.surface())
+}
+
+// The proof that such lava spills says nothing unless a game has some.
+test "a real game piles lava high enough that it's sure to spill" {
+  var game = Game.new(1), found = 0
+  while game.outcome() is none {
+    _ = game.advance()
+    for tile in 0..tile_count {
+      if is_sure_to_spill(game.land, tile) { found += 1 }
+    }
+  }
+
+  expect found > 0
+}
+
 fn across(tile: Tile) -> Tile { grid.tile_at(39 - grid.column_of(tile), grid.row_of(tile)) }
 
 // The same new game, with east and west changed over.
