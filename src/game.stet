@@ -7,7 +7,7 @@ import ./eruption { Eruption, Phase }
 import ./flow_law { has_flowed }
 import ./grid { Tile }
 import ./harbor { Passage, is_free_of_rock, is_sailable }
-import ./hoses { Hoses, is_sound }
+import ./hoses { Hoses, are_spared, is_sound }
 import ./land { Land, has_erupted }
 import ./orders { Refusal, Setback }
 
@@ -142,12 +142,14 @@ pub fn Game.advance(edit self) -> List<Setback> {
   }
 
   // **A tick applies the laws to every tile,** and does nothing else to the land. The vent erupts,
-  // the lava runs, the bulldozer builds, and the lava cools under the jets that reach it.
+  // the lava runs, the bulldozer builds, and the lava cools under the jets that reach it. A hose
+  // that the lava hasn't reached stays at work.
   claim if (old self).outcome() is none {
     any fed: Land, run: Land, built: Land {
       is_fed(old @land, fed, (old self).phase())
         and has_flowed(fed.cells, run.cells)
         and has_built(run, built, old @bulldozer.sites)
+        and are_spared(old @hoses.lines, @hoses.lines, built)
         and every tile: Tile {
           @land.cells[tile] == built.cells[tile].cooled(Jets(@hoses.jets_on(tile)))
         }
@@ -182,6 +184,7 @@ pub fn Game.advance(edit self) -> List<Setback> {
   prove is_fed(old @land, fed, (old self).phase())
     and has_flowed(fed.cells, run.cells)
     and has_built(run, built, old @bulldozer.sites)
+    and are_spared(old @hoses.lines, @hoses.lines, built)
 
   prove every tile: Tile {
     @land.cells[tile] == built.cells[tile].cooled(Jets(@hoses.jets_on(tile)))

@@ -46,6 +46,17 @@ pub spec fn is_sound(hose: Hose, land: Land) -> Bool {
     and every i in 1..hose.path.size { land.cells[hose.path[i]].lava == 0 }
 }
 
+// Every hose that's sound is still there, with any pump that it had, and no less of it is laid.
+pub spec fn are_spared(before: [Hose], after: [Hose], land: Land) -> Bool {
+  every hose in before {
+    if is_sound(hose, land) {
+      any kept in after {
+        kept.path == hose.path and kept.has_pump == hose.has_pump and kept.laid >= hose.laid
+      }
+    }
+  }
+}
+
 // `progress` is how many ticks the crew has spent on the next length of hose.
 pub type Hoses { pub readonly lines: List<Hose> = [], progress: Size = 0 }
   // **There are only so many pumps,** and only so much hose.
@@ -120,12 +131,19 @@ fn remains_of(hose: Hose, land: Land, taken: [Tile]) -> Hose? {
 
 fn Hoses.take_damage(edit self, land: Land, edit setbacks: List<Setback>) {
   claim every hose in @lines { is_sound(hose, land) }
+  claim every hose in old @lines {
+    if is_sound(hose, land) { @lines.has(hose) }
+  }
 
   var kept = List<Hose>()
   for at, hose in @lines {
     invariant kept.count(each => each.has_pump) <= @lines[..at].count(each => each.has_pump)
     invariant kept.sum(each => each.path.size - 1) <= @lines[..at].sum(each => each.path.size - 1)
     invariant every each in kept { is_joined(each.path) and is_sound(each, land) }
+    invariant every each in @lines[..at] {
+      if is_sound(each, land) { kept.has(each) }
+    }
+
     invariant end_apart(kept)
     invariant every each in kept {
       every later in at..@lines.size { each.nozzle() != @lines[later].nozzle() }
@@ -187,6 +205,9 @@ pub fn Hoses.work(edit self, land: Land, edit setbacks: List<Setback>) -> List<J
   // Every hose that's left is sound, and each of those that has a pump and is laid does spray.
   claim every hose in @lines { is_sound(hose, land) }
   claim result.size == tile_count and every tile: Tile { result[tile] == @jets_on(tile) }
+
+  // **Only lava takes a hose or its pump away.**
+  claim are_spared(old @lines, @lines, land)
 
   @unroll()
   @take_damage(land, edit setbacks)
