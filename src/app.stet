@@ -41,7 +41,9 @@ pub fn App.is_running(self) -> Bool {
 // Called at each beat of the real clock.
 pub fn App.beat(edit self) {
   claim if old @is_paused or old @dialog is not none { identical(self, old self) }
-  claim if (old self).is_running() { @game.tick > old @game.tick }
+  claim if not old @is_paused and old @dialog is none and (old @game).outcome() is none {
+    @game.tick > old @game.tick
+  }
 
   if not @is_running() { return }
   ticks = if @is_fast { fast_ticks_per_beat } else { 1 }
