@@ -145,10 +145,8 @@ pub proof fn piled_lava_spills(from: Cell, to: Cell) {
   prove push * from.heat >= viscosity by {
     if from.heat >= 7500 {
       product_grows(1500, 1500, depth, drop)
-      product_grows(225_000, 7500, push, from.heat)
     } else {
       product_grows(2500, 2500, depth, drop)
-      product_grows(850_000, 200, push, from.heat)
     }
   }
 }

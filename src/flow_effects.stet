@@ -33,9 +33,6 @@ pub proof fn piled_lava_spills_on_every_side(before: [Cell], after: [Cell], from
   claim after[to].lava > 0
 
   piled_lava_spills(before[from], before[to])
-  prove sent(before, from, to).depth > 0
-  prove from == to - columns or from == to - 1 or from == to + 1 or from == to + columns
-  prove every other: Int { sent(before, to, other).depth == 0 }
 }
 
 pub spec data Mirror { swaps_columns: Bool, swaps_rows: Bool }
@@ -66,7 +63,6 @@ pub proof fn mirror_images_flow_alike(
   side_trades_alike(before, image_before, mirror, tile, -1, 0)
   side_trades_alike(before, image_before, mirror, tile, 1, 0)
   side_trades_alike(before, image_before, mirror, tile, 0, 1)
-  prove after_trading(image_before, mirror.image_of(tile)) == after_trading(before, tile)
 }
 
 // What crosses the side of a tile that faces this way also crosses that side's image.
@@ -92,9 +88,6 @@ proof fn side_trades_alike(
   if 0 <= tile % columns + across < columns and 0 <= tile / columns + down < rows {
     prove 0 <= side < tile_count and are_adjacent(tile, side)
     prove mirror.image_of(side) == twin_side and are_adjacent(twin, twin_side)
-  } else {
-    prove not (0 <= side < tile_count and are_adjacent(tile, side))
-    prove not (0 <= twin_side < tile_count and are_adjacent(twin, twin_side))
   }
 }
 
@@ -117,16 +110,10 @@ pub proof fn heat_only_mixes(before: [Cell], after: [Cell], tile: Tile, low: Hea
   inflow_is_within(before, tile + 1, tile, low, high)
   inflow_is_within(before, tile + columns, tile, low, high)
   prove is_within(after_trading(before, tile), low, high)
-  average_is_within(after_trading(before, tile), low, high)
 }
 
 spec fn is_within(lava: Lava, low: Int, high: Int) -> Bool {
   lava.depth >= 0 and low * lava.depth <= lava.warmth <= high * lava.depth
-}
-
-proof fn average_is_within(lava: Lava, low: Heat, high: Heat) {
-  require is_within(lava, low, high)
-  claim if lava.depth > 0 { low <= lava.warmth / lava.depth <= high }
 }
 
 proof fn inflow_is_within(cells: [Cell], from: Int, to: Tile, low: Heat, high: Heat) {

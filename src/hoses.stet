@@ -139,12 +139,8 @@ fn Hoses.take_damage(edit self, land: Land, edit setbacks: List<Setback>) {
   for at, hose in @lines {
     invariant kept.count(each => each.has_pump) <= @lines[..at].count(each => each.has_pump)
     invariant kept.sum(each => each.path.size - 1) <= @lines[..at].sum(each => each.path.size - 1)
-    invariant every each in kept { is_joined(each.path) and is_sound(each, land) }
-    invariant every each in @lines[..at] {
-      if is_sound(each, land) { kept.has(each) }
-    }
 
-    invariant end_apart(kept)
+    // A hose that's cut back never ends where one that's still to be looked at does.
     invariant every each in kept {
       every later in at..@lines.size { each.nozzle() != @lines[later].nozzle() }
     }
