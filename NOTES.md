@@ -2,9 +2,12 @@
 
 ## Open questions about the spec
 - **When is a blocked harbor judged?** The spec says that the harbor is lost only when no open water connects the docks to the sea, and that the town survives if boats can reach the sea when the eruption ends. Molten lava can block the channel and then drain away. So the game ends early only when hardened rock has sealed the channel, which nothing can undo. Otherwise it's judged at the end.
+- **When does the eruption end?** The game waits until the last lava has hardened, up to about a minute after the vents stop. With README.md's fixed pumps, 25 of coasts 0 to 99 are open when the vents stop and are lost afterward. The alternative is to judge the harbor when the vents stop, which is easier.
+- **Should a lost harbor ever outscore a held one?** It can, because a game that ends early counts every home that's standing as saved. On coast 4, doing nothing loses in 86 seconds and scores 825, and holding the harbor with a wall and hoses scores 600. The alternatives are a bonus for holding it, or no score for a loss.
+- **Is a pool that's cut off from the sea still shore?** A hose can draw from one for ever. The alternative is to lose the hose once its intake no longer connects to the sea.
 
 ## Rules that must always hold
-1. Lava only runs downhill. It piles up behind a barrier until it's higher than the barrier or finds a way around.
+1. Lava only runs downhill, and favors no direction. It piles up behind a barrier until it's higher than the barrier or finds a way around.
 2. Lava never appears from nowhere or vanishes. All that erupts is still molten or has become rock.
 3. Hardened rock stays where it is, and later lava has to get over it or around it.
 4. Spraying lava never makes it hotter, and cooler lava never runs faster.
