@@ -30,6 +30,15 @@ test "lava burns the homes that it reaches, and the rest score" {
   expect game.score() == 200
 }
 
+test "a harbor that's held with no home left outscores one that's lost with all 36" {
+  var held = plain([1]), lost = plain(List.filled_by(36, step => Tile(400 + step)))
+  for tile in 760..800 { lost.land.erupt(tile, 5100) }
+  held.finish()
+  lost.finish()
+  expect held.outcome() == :held and held.homes_standing() == 0 and held.score() == 1000
+  expect lost.outcome() == :lost and lost.homes_standing() == 36 and lost.score() == 0
+}
+
 test "molten lava across the channel isn't a loss until it hardens, which ends the game" {
   var game = plain([400, 401])
   game.land.erupt(790, 30_000)

@@ -5,12 +5,18 @@ import ./app { App }
 import ./coast { Coast }
 import ./eruption { Eruption, Surge }
 import ./game { Game }
+import ./grid { column_of, row_of }
 import ./view
 
 pub data Player { app: App, session: ui.Session }
 
 pub fn Player.new(size: (Int, Int) = (80, 24)) -> Player {
   Player { app: App.new(1), session: ui.Session.new(size) }
+}
+
+// A new game on this coast, at 80 by 24.
+pub fn Player.arriving(seed: u32) -> Player {
+  Player { app: App.new(seed), session: ui.Session.new((80, 24)) }
 }
 
 // Plays a game that the test has made up, at 80 by 24. A tile is then two columns wide, and the map
@@ -38,5 +44,18 @@ pub fn Player.wait(edit self, beats: Int) -> Text {
     _ = @frame()
   }
 
+  @frame().text()
+}
+
+// Types these keys with the cursor on this tile, and returns the text on the screen.
+pub fn Player.press_at(edit self, column: Int, row: Int, keys: Str) -> Text {
+  @app.move_cursor(column - column_of(@app.cursor), row - row_of(@app.cursor))
+  @press(keys)
+}
+
+// Lets the clock run until the game ends, and returns the text on the screen.
+pub fn Player.finish(edit self) -> Text {
+  if @app.is_paused { _ = @press(" ") }
+  while @app.is_running() { @app.beat() }
   @frame().text()
 }

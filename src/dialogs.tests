@@ -1,0 +1,16 @@
+// What the briefing and the verdict say.
+import ./player { Player }
+
+test "a lost harbor scores nothing, and a held one 1,000 and 100 for each home" {
+  (seed, pumps, title, tally) = each(
+    (u32(4), 0, "THE HARBOR IS LOST", "Homes standing 33 of 36   Score 0 "),
+    (u32(4), 3, "THE HARBOR IS LOST", "Homes standing 5 of 36   Score 0 "),
+    (u32(5), 3, "THE HARBOR HOLDS", "Homes saved 12 of 36   Score 2200 "),
+    (u32(15), 0, "THE HARBOR HOLDS", "Homes saved 23 of 36   Score 3300 "),
+  )
+
+  var player = Player.arriving(seed)
+  for pump in 0..pumps { _ = player.press_at(15 + 3 * pump, 11, "hp") }
+  screen = player.finish()
+  expect screen.contains(title) and screen.contains(tally)
+}
