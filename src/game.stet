@@ -96,6 +96,21 @@ pub fn Game.score(self) -> Int {
   if @outcome() == some(:lost) { points / 4 } else { points }
 }
 
+// **Giving up never pays.** A held harbor outscores a lost one, whatever is left of the two towns.
+pub proof fn holding_outscores_losing(held: Game, lost: Game) {
+  require held.outcome() == some(:held) and lost.outcome() == some(:lost)
+
+  claim held.score() > lost.score()
+}
+
+// **Every home counts.** Of two held harbors, the one with more homes scores more.
+pub proof fn more_homes_score_more(more: Game, fewer: Game) {
+  require more.outcome() == some(:held) and fewer.outcome() == some(:held)
+  require more.homes.count(home => home.is_standing) > fewer.homes.count(home => home.is_standing)
+
+  claim more.score() > fewer.score()
+}
+
 pub type Order = barrier | hose | pump | take_back
 
 // Fails with a Refusal if the order can't be carried out on that tile.
