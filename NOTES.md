@@ -3,7 +3,6 @@
 ## Open questions about the spec
 - **When is a blocked harbor judged?** The spec says that the harbor is lost only when no open water connects the docks to the sea, and that the town survives if boats can reach the sea when the eruption ends. Molten lava can block the channel and then drain away. So the game ends early only when hardened rock has sealed the channel, which nothing can undo. Otherwise it's judged at the end.
 - **When does the eruption end?** The game waits until the last lava has hardened, up to about a minute after the vents stop. With README.md's fixed pumps, 25 of coasts 0 to 99 are open when the vents stop and are lost afterward. The alternative is to judge the harbor when the vents stop, which is easier.
-- **Should a lost harbor ever outscore a held one?** It can, because a game that ends early counts every home that's standing as saved. On coast 4, doing nothing loses in 86 seconds and scores 825, and holding the harbor with a wall and hoses scores 600. The alternatives are a bonus for holding it, or no score for a loss.
 - **Is a pool that's cut off from the sea still shore?** A hose can draw from one for ever. The alternative is to lose the hose once its intake no longer connects to the sea.
 
 ## Rules that must always hold
@@ -14,6 +13,7 @@
 5. I lose the harbor only when no open water connects the docks to the sea, and I win only when some does.
 6. I never have more pumps at work than the town owns, and I can put a free one on any hose. Water only comes through an unbroken hose from the shore.
 7. Nothing moves while I've paused, and I can still give orders.
+8. A held harbor always outscores a lost one, and of two held harbors, the one with more homes scores more.
 
 ## Other rules that a player would notice
 - Lava, boats and hoses pass only between tiles that share a side, so a diagonal line is a full wall.
@@ -30,4 +30,5 @@
 - Where hoses overlap, an order goes to the one that ends on the tile, and then to one that has a pump.
 - Tremors give 12 seconds of warning, or 5 for the first surge. The first and last surges come from the middle vent.
 - The game stands still while the briefing or the question about quitting is open.
+- The verdict counts "Homes saved" if the harbor is held, and "Homes standing" if it's lost.
 - "New coast" plays the next seed. Nothing is saved.

@@ -2,11 +2,14 @@
 import extra/term_ui as ui
 import extra/tui { Run, Style }
 import ./app { App }
+import ./game { points_for_harbor, points_per_home }
 
 const bold = Style { bold: true }
 
 const story = "A fissure has opened above the town. If boats can still get from the docks ╥╥ to "
-  + "the sea when its last lava has cooled, the town survives. Each home ▟▙ that's left scores."
+  + "the sea when its last lava has cooled, the town survives. A held harbor scores "
+  + "{points_for_harbor.with_commas()}, plus {points_per_home} for each home ▟▙ that's standing. "
+  + "A lost harbor scores 0."
 
 const advice =
   "Lava runs downhill, and ponds behind whatever stops it. Sprayed lava hardens into a "
@@ -70,15 +73,17 @@ fn quitting(edit app: App) {
 
 fn verdict(edit app: App) {
   outcome = app.game.outcome() else panic("a verdict follows the end of a game")
-  (title, summary) = match outcome {
-    :held => ("THE HARBOR HOLDS", "The eruption is over, and the boats put out to sea.")
-    :lost => ("THE HARBOR IS LOST", "No open water leads from the docks to the sea.")
+  (title, summary, homes) = match outcome {
+    :held =>
+      ("THE HARBOR HOLDS", "The eruption is over, and the boats put out to sea.", "Homes saved")
+    :lost =>
+      ("THE HARBOR IS LOST", "No open water leads from the docks to the sea.", "Homes standing")
   }
 
   ui.dialog("verdict", title, width: :fixed(60), () => ui.column(gap: 1, padding: (1, 1), () => {
     ui.text(summary, align: :center)
     ui.text(
-      "Homes saved {app.game.homes_standing()} of {app.game.homes.size}   Score {app.game.score()}",
+      "{homes} {app.game.homes_standing()} of {app.game.homes.size}   Score {app.game.score()}",
       style: bold,
       align: :center,
     )

@@ -14,3 +14,10 @@ test "a lost harbor scores nothing, and a held one 1,000 and 100 for each home" 
   screen = player.finish()
   expect screen.contains(title) and screen.contains(tally)
 }
+
+test "the briefing gives the rule for the score" {
+  var player = Player.new()
+  screen = player.press("?")
+  expect screen.contains("A held harbor scores 1,000, plus 100 for each home ▟▙")
+  expect screen.contains("A lost harbor scores 0.")
+}

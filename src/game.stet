@@ -11,7 +11,8 @@ import ./hoses { Hoses, are_spared, is_sound }
 import ./land { Land, has_erupted }
 import ./orders { Refusal, Setback }
 
-const points_per_home = 100
+pub const points_for_harbor = 1000
+pub const points_per_home = 100
 
 pub data Home { tile: Tile, is_standing: Bool = true }
 
@@ -90,10 +91,10 @@ pub fn Game.outcome(self) -> Outcome? {
 
 pub fn Game.homes_standing(self) -> Size { @homes.count(home => home.is_standing) }
 
-// A home is worth a quarter as much in a town that has no harbor.
+// Only a harbor that's been held scores.
 pub fn Game.score(self) -> Int {
-  points = points_per_home * @homes_standing()
-  if @outcome() == some(:lost) { points / 4 } else { points }
+  if @outcome() != some(:held) { return 0 }
+  points_for_harbor + points_per_home * @homes_standing()
 }
 
 // **Giving up never pays.** A held harbor outscores a lost one, whatever is left of the two towns.

@@ -27,7 +27,7 @@ test "lava burns the homes that it reaches, and the rest score" {
   var game = plain([1, 400, 401])
   game.finish()
   expect game.homes.map(home => home.is_standing) == [false, true, true]
-  expect game.score() == 200
+  expect game.score() == 1200
 }
 
 test "a harbor that's held with no home left outscores one that's lost with all 36" {
@@ -51,7 +51,7 @@ test "molten lava across the channel isn't a loss until it hardens, which ends t
 
   for tile in 760..800 { game.land.erupt(tile, 5100) }
   game.finish()
-  expect game.outcome() == :lost and game.passage == :sealed and game.score() == 50
+  expect game.outcome() == :lost and game.passage == :sealed and game.score() == 0
 
   ended = game
   _ = game.advance()
@@ -225,6 +225,7 @@ test "the same pumps do as well on a coast as on its mirror image" {
   game.finish()
   image.finish()
   expect image.outcome() == game.outcome() and image.score() == game.score()
+  expect image.homes_standing() == game.homes_standing()
   for tile, cell in game.land.cells { expect image.land.cells[across(tile)] == cell }
 }
 

@@ -121,5 +121,5 @@ test "the verdict counts the homes that are left, and clears the last news" {
   }
 
   screen = player.press("")
-  expect screen.contains("Homes saved 1 of 2   Score 100 ") and not screen.contains("A pump needs")
+  expect screen.contains("Homes saved 1 of 2   Score 1100 ") and not screen.contains("A pump needs")
 }

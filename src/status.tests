@@ -67,17 +67,17 @@ test "the verdict on a held harbor says so, and gives the full score" {
   screen = player.press("")
   expect screen.contains("THE HARBOR HOLDS") and screen.contains("the boats put out to sea")
   expect not screen.contains("LOST") and not screen.contains("No open water")
-  expect screen.contains("Homes saved 2 of 2   Score 200 ")
+  expect screen.contains("Homes saved 2 of 2   Score 1200 ")
   expect screen.contains("The eruption is over  ") and screen.contains("Channel open")
 }
 
-test "the verdict on a lost harbor says so, and gives a quarter of the score" {
+test "the verdict on a lost harbor says so, and gives no score" {
   var player = channel_with(9000)
   while player.app.is_running() { player.app.beat() }
   screen = player.press("")
   expect screen.contains("THE HARBOR IS LOST") and screen.contains("No open water leads")
   expect not screen.contains("HOLDS") and not screen.contains("put out to sea")
-  expect screen.contains("Homes saved 2 of 2   Score 50 ")
+  expect screen.contains("Homes standing 2 of 2   Score 0 ") and not screen.contains("saved")
 }
 
 test "there's no verdict while the last lava is cooling, whether the channel is open or blocked" {
