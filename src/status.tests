@@ -112,3 +112,14 @@ test "a retry or a new coast is offered only once the game is over" {
   over = player.press("\x1b")
   expect over.contains("r retry  n new coast") and not over.contains("b barrier")
 }
+
+test "the score stays in the headline after the verdict is closed, and Enter opens it again" {
+  (seed, result) = each((u32(4), "Harbor lost. Score 0 "), (u32(15), "Harbor held. Score 3300 "))
+  var player = Player.arriving(seed)
+  verdict = player.finish()
+  map = player.press("\x1b")
+  expect map.lines()[0].contains(result) and not map.contains("THE HARBOR")
+  expect not map.contains("Tremors!") and not map.contains("(!!)")
+  expect map.lines()[23].contains("enter verdict")
+  expect player.press("\r") == verdict
+}

@@ -199,6 +199,13 @@ test "the briefing fits the screen, and holds the game and its keys" {
   expect player.app.game.tick == 3
 }
 
+test "Enter does nothing on the map during a game" {
+  var player = Player.new()
+  screen = player.press(each("", " "))
+  before = player.app
+  expect player.press("\r") == screen and player.app == before and not screen.contains("enter")
+}
+
 test "q asks before it abandons a game" {
   var player = Player.new()
   expect player.press("q").contains("Leave the island?")
