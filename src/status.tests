@@ -9,8 +9,8 @@ import ./screen { glyphs, places_of }
 // The only water, from the dock to the edge of the map. It's 2 m deep, between high banks.
 const channel = [tile_at(20, 17), tile_at(20, 18), tile_at(20, 19)]
 
-// After a second, this much lava lands in the middle of the channel.
-fn channel_with(lava: Size) -> Player {
+// After a second, this much lava lands in the middle of the channel. Any `later` surges follow.
+fn channel_with(lava: Size, later: [Surge] = []) -> Player {
   coast = Coast {
     heights: List.filled_by(tile_count, tile => if channel.has(tile) {
       -2 * meter
@@ -22,7 +22,7 @@ fn channel_with(lava: Size) -> Player {
     vents: [channel[1]],
   }
 
-  Player.on(coast, [Surge { number: 1, vent: channel[1], start: 10, end: 11, rate: lava }])
+  Player.on(coast, [Surge { number: 1, vent: channel[1], start: 10, end: 11, rate: lava }] + later)
 }
 
 // What the headline should say, going only by the heights in the channel.
@@ -121,5 +121,26 @@ test "the score stays in the headline after the verdict is closed, and Enter ope
   expect map.lines()[0].contains(result) and not map.contains("THE HARBOR")
   expect not map.contains("Tremors!") and not map.contains("(!!)")
   expect map.lines()[23].contains("enter verdict")
+  expect player.press("\r") == verdict
+}
+
+type Start = Int where 11 <= it <= 600
+
+// A second surge, far from the channel, may be over, erupting, near or far off as the game ends.
+test "however a game ends, the map gives its result and warns of nothing" (
+  is_sealed: Bool,
+  start: Start,
+) {
+  set_time_limit(120s)
+  surge = Surge { number: 2, vent: tile_at(3, 3), start, end: start + 50, rate: 100 }
+  var player = channel_with(if is_sealed { 9000 } else { 4500 }, [surge])
+  verdict = player.finish()
+  result = if is_sealed { "Harbor lost. Score 0" } else { "Harbor held. Score 1200" }
+  map = player.press("\x1b")
+
+  // The result is all that stands between the seismograph and the report on the channel.
+  news = map.lines()[0].cut_text("Channel").0.char_list()[20..]
+  expect news == result.pad_end(news.size).char_list()
+  expect not map.contains("(!!)")
   expect player.press("\r") == verdict
 }
