@@ -31,4 +31,6 @@
 - Tremors give 12 seconds of warning, or 5 for the first surge. The first and last surges come from the middle vent.
 - The game stands still while the briefing or the question about quitting is open.
 - The verdict counts "Homes saved" if the harbor is held, and "Homes standing" if it's lost.
+- Once a game is over, the top line says "Harbor held. Score N" or "Harbor lost. Score 0" in place of the news of the eruption, and no vent shows a warning. The lava, any sparks and the seismograph stay as they were at the end.
+- Enter on the map opens the verdict after a game, and does nothing during one.
 - "New coast" plays the next seed. Nothing is saved.

@@ -48,7 +48,8 @@ fn draw_town(edit frame: Frame, picture: Picture, game: Game) {
   }
 }
 
-// The vent that's about to erupt flashes, and the one that's erupting throws sparks.
+// The vent that's about to erupt flashes, and the one that's erupting throws sparks. No surge is
+// to come once the game is over.
 fn draw_fissure(edit frame: Frame, picture: Picture, game: Game) {
   for surge in game.eruption.surges {
     (column, row) = picture.place_of(surge.vent)
@@ -56,7 +57,7 @@ fn draw_fissure(edit frame: Frame, picture: Picture, game: Game) {
   }
 
   match game.phase() {
-    :tremors(surge) => {
+    :tremors(surge) if game.outcome() is none => {
       (column, row) = picture.place_of(surge.vent)
       style = Style { color: alarm.color(), background: cinder.color(), bold: true }
       frame.put(column - 1, row, "(!!)", Style { ..style, reverse: game.tick / 4 % 2 == 0 })
@@ -65,7 +66,7 @@ fn draw_fissure(edit frame: Frame, picture: Picture, game: Game) {
       (column, row) = picture.place_of(surge.vent)
       picture.write(edit frame, (column, row - 1), sparks[game.tick / 2 % sparks.size], alarm)
     }
-    :lull | :spent => {}
+    :tremors(_) | :lull | :spent => {}
   }
 }
 

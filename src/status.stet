@@ -23,10 +23,18 @@ pub fn headline(app: App) {
     }
 
     ui.label(seismograph(game), style: Style { color: :yellow })
-    ui.styled_text([forecast(game)], wraps: false, width: :fill)
+    ui.styled_text([result_or_forecast(game)], wraps: false, width: :fill)
     ui.styled_text([harbor_report(game)], wraps: false)
     ui.label(" Homes {game.homes_standing()}/{game.homes.size} ")
   })
+}
+
+fn result_or_forecast(game: Game) -> Run {
+  outcome = game.outcome() else return forecast(game)
+  match outcome {
+    :held => Run { text: "Harbor held. Score {game.score()}", style: good }
+    :lost => Run { text: "Harbor lost. Score {game.score()}", style: danger }
+  }
 }
 
 fn seconds_until(game: Game, tick: Int) -> Int { (tick - game.tick).ceil_div(ticks_per_second) }
@@ -43,8 +51,7 @@ fn forecast(game: Game) -> Run {
       text: "Surge {surge.number} of {count}, {seconds_until(game, surge.end)}s to go",
       style: danger,
     }
-    :spent if game.outcome() is none => Run { text: "The last lava is cooling" }
-    :spent => Run { text: "The eruption is over" }
+    :spent => Run { text: "The last lava is cooling" }
   }
 }
 
@@ -96,7 +103,13 @@ const main_keys = [
   ("?", "help"),
 ]
 
-const final_keys = [("arrows", "move"), ("r", "retry"), ("n", "new coast"), ("q", "quit")]
+const final_keys = [
+  ("arrows", "move"),
+  ("enter", "verdict"),
+  ("r", "retry"),
+  ("n", "new coast"),
+  ("q", "quit"),
+]
 
 // Unlike `ui.key_help`, this never wraps, which would take rows from the map.
 pub fn keys(game: Game) {

@@ -68,7 +68,7 @@ test "the verdict on a held harbor says so, and gives the full score" {
   expect screen.contains("THE HARBOR HOLDS") and screen.contains("the boats put out to sea")
   expect not screen.contains("LOST") and not screen.contains("No open water")
   expect screen.contains("Homes saved 2 of 2   Score 1200 ")
-  expect screen.contains("The eruption is over  ") and screen.contains("Channel open")
+  expect screen.contains("Harbor held. Score 1200  ") and screen.contains("Channel open")
 }
 
 test "the verdict on a lost harbor says so, and gives no score" {

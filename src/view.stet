@@ -35,6 +35,7 @@ pub fn show(edit app: App) {
   if ui.is_pressed(:char('f')) { app.is_fast = not app.is_fast }
   if ui.is_pressed(:char('?')) { app.dialog = :briefing }
   if app.game.outcome() is not none {
+    if ui.is_pressed(:enter) { app.dialog = :verdict }
     dialogs.after_game_keys(edit app)
   } else if ui.is_pressed(:char('q')) {
     app.dialog = :quitting

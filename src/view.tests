@@ -222,7 +222,7 @@ test "a game ends with a verdict, and then the map can be studied or another beg
     and screen.contains("Score {player.app.game.score()}")
 
   if each(true, false) {
-    expect not player.press("\x1b").contains("Score")
+    expect not player.press("\x1b").contains("THE HARBOR")
     expect player.press("b").contains("The game is over")
   }
 
