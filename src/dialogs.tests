@@ -21,3 +21,16 @@ test "the briefing gives the rule for the score" {
   expect screen.contains("A held harbor scores 1,000, plus 100 for each home ▟▙")
   expect screen.contains("A lost harbor scores 0.")
 }
+
+// This looks only inside the box, since the screen's last line names keys too.
+fn shows_keys_unbroken(screen: Str, seed: u32) -> Bool {
+  box = screen.lines().filter(line => line.contains("│")).join("\n")
+  ["r retry coast {seed} ", "n new coast ", "esc map ", "q quit "].all(key => box.contains(key))
+}
+
+test "the verdict on the last coast keeps each key with its word" {
+  var player = Player.arriving(4_294_967_295)
+  screen = player.finish()
+  expect screen.contains("THE HARBOR IS LOST") and screen.contains("Homes standing 25 of 36")
+  expect shows_keys_unbroken(screen, 4_294_967_295)
+}
