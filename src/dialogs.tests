@@ -1,4 +1,6 @@
 // What the briefing and the verdict say.
+import ./coast { Coast }
+import ./grid { tile_count }
 import ./player { Player }
 
 test "a lost harbor scores nothing, and a held one 1,000 and 100 for each home" {
@@ -33,4 +35,13 @@ test "the verdict on the last coast keeps each key with its word" {
   screen = player.finish()
   expect screen.contains("THE HARBOR IS LOST") and screen.contains("Homes standing 25 of 36")
   expect shows_keys_unbroken(screen, 4_294_967_295)
+}
+
+test "a verdict keeps each key with its word, however long the coast's number is" {
+  // The sea is everywhere, and there's no eruption, so the game is over at once.
+  coast = Coast { heights: List.filled(tile_count, -1000), docks: [0], homes: [], vents: [] }
+  seed = u32(10.pow(each(0..10)))
+  var player = Player.on(coast, [], seed)
+  player.app.dialog = :verdict
+  expect shows_keys_unbroken(player.press(""), seed)
 }

@@ -21,9 +21,9 @@ pub fn Player.arriving(seed: u32) -> Player {
 
 // Plays a game that the test has made up, at 80 by 24. A tile is then two columns wide, and the map
 // begins on the second row.
-pub fn Player.on(coast: Coast, surges: [Surge]) -> Player {
+pub fn Player.on(coast: Coast, surges: [Surge], seed: u32 = 1) -> Player {
   game = Game.on(coast, Eruption { surges })
-  Player { app: App.on(1, game), session: ui.Session.new((80, 24)) }
+  Player { app: App.on(seed, game), session: ui.Session.new((80, 24)) }
 }
 
 pub fn Player.frame(edit self) -> Frame {
