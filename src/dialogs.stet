@@ -80,7 +80,8 @@ fn verdict(edit app: App) {
       ("THE HARBOR IS LOST", "No open water leads from the docks to the sea.", "Homes standing")
   }
 
-  ui.dialog("verdict", title, width: :fixed(60), () => ui.column(gap: 1, padding: (1, 1), () => {
+  // It's wide enough for the keys to fit on one line beside the longest seed.
+  ui.dialog("verdict", title, width: :fixed(64), () => ui.column(gap: 1, padding: (1, 1), () => {
     ui.text(summary, align: :center)
     ui.text(
       "{homes} {app.game.homes_standing()} of {app.game.homes.size}   Score {app.game.score()}",
