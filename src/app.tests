@@ -1,0 +1,47 @@
+// How a game starts.
+import ./player { Player }
+
+const prompt = "Give your orders, then press space."
+
+// Three seconds pass and nothing moves. Then space starts the clock, at normal speed.
+fn check_waits_for_space(edit player: Player) {
+  screen = player.wait(30)
+  expect screen.starts_with(" PAUSED") and screen.lines()[0].contains("Surge 1 of 6 in 5s")
+  expect screen.lines()[22].contains(prompt) and player.app.game == Game.new(player.app.seed)
+
+  running = player.press(" ")
+  expect running.starts_with(" HARBOR") and not running.contains(prompt)
+  expect player.wait(10).contains("Surge 1 of 6 in 4s") and player.app.game.tick == 10
+}
+
+test "the first game waits for space, whichever key closed the briefing" {
+  var player = Player.arriving(1)
+  player.app.dialog = :briefing
+  expect not player.press(each(" ", "\r", "\x1b", "?", "qn")).contains("│")
+  check_waits_for_space(edit player)
+}
+
+test "a retry or a new coast waits for space too, even after a game in fast forward" {
+  var player = Player.arriving(1)
+  _ = player.press("f")
+  _ = player.finish()
+  _ = player.press(each("", "\x1b"))
+  _ = player.press(each("r", "n"))
+  check_waits_for_space(edit player)
+}
+
+test "the call for orders doesn't return in a later pause, however soon that comes" {
+  var player = Player.arriving(1)
+  _ = player.press(" ")
+  _ = player.wait(each(0, 10))
+  screen = player.press(" ")
+  expect screen.starts_with(" PAUSED") and not screen.contains(prompt)
+}
+
+test "the call for orders gives way to a refusal, until the next order" {
+  var player = Player.arriving(1)
+  expect player.press("b").contains(prompt)
+  refused = player.press("p")
+  expect refused.contains("A pump needs a hose") and not refused.contains(prompt)
+  expect player.press("b").contains(prompt)
+}
