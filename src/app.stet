@@ -21,7 +21,12 @@ pub type App {
 
 pub fn App.new(seed: u32) -> App { App.on(seed, Game.new(seed)) }
 
-pub fn App.on(seed: u32, take game: Game) -> App { App { seed, game, cursor: tile_at(20, 6) } }
+pub fn App.on(seed: u32, take game: Game) -> App {
+  // **Every game starts paused,** at normal speed.
+  claim result.is_paused and not result.is_fast
+
+  App { seed, game, cursor: tile_at(20, 6) }
+}
 
 // The cursor stops at the edges of the map.
 pub fn App.move_cursor(edit self, across: Int, down: Int) {

@@ -45,3 +45,23 @@ test "the call for orders gives way to a refusal, until the next order" {
   expect refused.contains("A pump needs a hose") and not refused.contains(prompt)
   expect player.press("b").contains(prompt)
 }
+
+type Choices = List<u8> where it.size <= 20
+
+test "nothing moves before space is pressed on the map, whatever else is" (choices: Choices) {
+  set_time_limit(120s)
+  var player = Player.arriving(1)
+  player.app.dialog = :briefing
+  start = player.app.game
+  _ = player.frame()
+  for choice in choices {
+    events = player.session.active_events()
+    event = events[choice % events.size]
+    if player.app.dialog is none and event is :key(:char(' '), _) { continue }
+    player.session.send_event(event)
+    _ = player.frame()
+    _ = player.wait(1)
+    game = player.app.game
+    expect game.tick == 0 and game.land == start.land and game.homes == start.homes
+  }
+}

@@ -45,3 +45,24 @@ test "a verdict keeps each key with its word, however long the coast's number is
   player.app.dialog = :verdict
   expect shows_keys_unbroken(player.press(""), seed)
 }
+
+test "the key that closes a dialog does only that" {
+  var player = Player.arriving(4)
+  (is_over, opener, closer) = each(
+    (false, "?", each(" ", "\r", "\x1b", "?")),
+    (false, each("q", "?q"), each("n", "\x1b")),
+    (true, "?", each(" ", "\r", "\x1b", "?")),
+    (true, "?q", each("n", "\x1b")),
+    (true, "\r", "\x1b"),
+  )
+
+  if is_over {
+    _ = player.finish()
+    _ = player.press("\x1b")
+  }
+
+  before = player.app
+  expect player.press(opener).contains("│")
+  _ = player.press(closer)
+  expect player.app == before
+}
