@@ -12,7 +12,7 @@
 4. Spraying lava never makes it hotter, and cooler lava never runs faster.
 5. I lose the harbor only when no open water connects the docks to the sea, and I win only when some does.
 6. I never have more pumps at work than the town owns, and I can put a free one on any hose. Water only comes through an unbroken hose from the shore.
-7. Nothing moves while I've paused, and I can still give orders.
+7. Nothing moves until I start the clock, or while I've paused, and I can still give orders.
 8. A held harbor always outscores a lost one, and of two held harbors, the one with more homes scores more.
 
 ## Other rules that a player would notice
@@ -29,7 +29,8 @@
 - The bulldozer can build on land that lava has made in the sea, and where a home has burned.
 - Where hoses overlap, an order goes to the one that ends on the tile, and then to one that has a pump.
 - Tremors give 12 seconds of warning, or 5 for the first surge. The first and last surges come from the middle vent.
-- The game stands still while the briefing or the question about quitting is open.
+- Every game starts paused, at normal speed. Until space first starts the clock, the line for news says "Give your orders, then press space.", except while it shows why an order was refused. In a pause, that reason stays until the next order.
+- The game stands still while the briefing or the question about quitting is open. The key that closes a dialog does only that.
 - The verdict counts "Homes saved" if the harbor is held, and "Homes standing" if it's lost.
 - Once a game is over, the top line says "Harbor held. Score N" or "Harbor lost. Score 0" in place of the news of the eruption, and no vent shows a warning. The lava, any sparks and the seismograph stay as they were at the end.
 - Enter on the map opens the verdict after a game, and does nothing during one.

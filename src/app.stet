@@ -15,15 +15,18 @@ pub type App {
   pub readonly cursor: Tile,
   pub readonly notice: Notice? = none,
   pub dialog: Dialog? = none,
-  pub is_paused: Bool = false,
+  pub readonly is_paused: Bool = true,
+  pub readonly has_started: Bool = false,
   pub is_fast: Bool = false,
 }
+  // **A game stays paused until the player starts its clock.**
+  claim @is_paused or @has_started
 
 pub fn App.new(seed: u32) -> App { App.on(seed, Game.new(seed)) }
 
 pub fn App.on(seed: u32, take game: Game) -> App {
   // **Every game starts paused,** at normal speed.
-  claim result.is_paused and not result.is_fast
+  claim result.is_paused and not result.has_started and not result.is_fast
 
   App { seed, game, cursor: tile_at(20, 6) }
 }
@@ -38,6 +41,9 @@ pub fn App.visit_next_nozzle(edit self) {
   nozzles = @game.hoses.lines.map(hose => hose.nozzle())
   @cursor = nozzles.min_by(nozzle => (nozzle <= @cursor, nozzle)) else return
 }
+
+// Starts the clock, or stops it.
+pub fn App.switch_pause(edit self) { (@is_paused, @has_started) = (not @is_paused, true) }
 
 pub fn App.is_running(self) -> Bool {
   not @is_paused and @dialog is none and @game.outcome() is none

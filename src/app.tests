@@ -23,7 +23,7 @@ test "the first game waits for space, whichever key closed the briefing" {
 
 test "a retry or a new coast waits for space too, even after a game in fast forward" {
   var player = Player.arriving(1)
-  _ = player.press("f")
+  expect player.press(" f").starts_with(" FAST")
   _ = player.finish()
   _ = player.press(each("", "\x1b"))
   _ = player.press(each("r", "n"))

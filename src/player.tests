@@ -10,20 +10,26 @@ import ./view
 
 pub data Player { app: App, session: ui.Session }
 
-pub fn Player.new(size: (Int, Int) = (80, 24)) -> Player {
-  Player { app: App.new(1), session: ui.Session.new(size) }
+fn started(take app: App) -> App {
+  app.switch_pause()
+  app
 }
 
-// A new game on this coast, at 80 by 24.
+// Plays coast 1, with the clock running.
+pub fn Player.new(size: (Int, Int) = (80, 24)) -> Player {
+  Player { app: started(App.new(1)), session: ui.Session.new(size) }
+}
+
+// A new game on this coast, at 80 by 24, whose clock hasn't been started.
 pub fn Player.arriving(seed: u32) -> Player {
   Player { app: App.new(seed), session: ui.Session.new((80, 24)) }
 }
 
-// Plays a game that the test has made up, at 80 by 24. A tile is then two columns wide, and the map
-// begins on the second row.
+// Plays a game that the test has made up, with the clock running, at 80 by 24. A tile is then two
+// columns wide, and the map begins on the second row.
 pub fn Player.on(coast: Coast, surges: [Surge], seed: u32 = 1) -> Player {
   game = Game.on(coast, Eruption { surges })
-  Player { app: App.on(seed, game), session: ui.Session.new((80, 24)) }
+  Player { app: started(App.on(seed, game)), session: ui.Session.new((80, 24)) }
 }
 
 pub fn Player.frame(edit self) -> Frame {

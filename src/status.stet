@@ -88,7 +88,11 @@ pub fn crews(app: App) {
     ui.label(" Free pumps {game.hoses.free_pumps()}")
     ui.label("Hose {game.hoses.free_length()}")
     ui.label("To build {game.bulldozer.sites.size}")
-    if app.notice is some(notice) { ui.label(notice.text, style: caution, width: :fill) }
+    if app.notice is some(notice) {
+      ui.label(notice.text, style: caution, width: :fill)
+    } else if not app.has_started {
+      ui.label("Give your orders, then press space.", style: caution, width: :fill)
+    }
   })
 }
 

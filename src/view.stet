@@ -31,7 +31,7 @@ pub fn show(edit app: App) {
   if ui.is_pressed(:char('p')) { app.give(:pump) }
   if ui.is_pressed(:tab) { app.visit_next_nozzle() }
   if ui.is_pressed(:char('x')) { app.give(:take_back) }
-  if ui.is_pressed(:char(' ')) { app.is_paused = not app.is_paused }
+  if ui.is_pressed(:char(' ')) { app.switch_pause() }
   if ui.is_pressed(:char('f')) { app.is_fast = not app.is_fast }
   if ui.is_pressed(:char('?')) { app.dialog = :briefing }
   if app.game.outcome() is not none {

@@ -31,6 +31,8 @@ fn main() {
   var screen = tui.Pane.new(80, 24, 0)
   wait_for(terminal, edit screen, "Press Enter")
   terminal.add("\r".bytes)
+  wait_for(terminal, edit screen, "Give your orders")
+  terminal.add(" ".bytes)
   wait_for(terminal, edit screen, "Surge 1 of 6 in 4s")
   terminal.add("WWd".bytes)
   wait_for(terminal, edit screen, "[▀▀]")
