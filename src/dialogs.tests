@@ -66,3 +66,12 @@ test "the key that closes a dialog does only that" {
   _ = player.press(closer)
   expect player.app == before
 }
+
+test "after a game, the briefing offers to go back, and Enter returns to the map" {
+  var player = Player.arriving(4)
+  _ = player.finish()
+  map = player.press("\x1b")
+  briefing = player.press("?")
+  expect briefing.contains("Press Enter to go back") and not briefing.contains("to play")
+  expect player.press("\r") == map
+}
