@@ -75,3 +75,23 @@ test "after a game, the briefing offers to go back, and Enter returns to the map
   expect briefing.contains("Press Enter to go back") and not briefing.contains("to play")
   expect player.press("\r") == map
 }
+
+// The line above the bottom of the box.
+fn last_words(screen: Str) -> Text {
+  line = screen.lines().last_where(each => each.contains("│")) else panic("no dialog is open")
+  line.split_text("│").list()[1].trim()
+}
+
+test "whenever ? opens the briefing, it ends with the way back, and Enter takes it" {
+  var player = Player.arriving(4)
+  player.app.dialog = :briefing
+  _ = player.press(each("\r", "?"))
+
+  // The clock hasn't run, or is running or paused, or the game is over, or another has begun.
+  (is_finished, keys) =
+    each((false, ""), (false, " "), (false, "  "), (true, "\x1b"), (true, "r"), (true, "n"))
+  if is_finished { _ = player.finish() }
+  map = player.press(keys)
+  expect last_words(player.press("?")) == "Press Enter to go back"
+  expect player.press("\r") == map
+}

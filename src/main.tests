@@ -26,6 +26,14 @@ test "--seed picks the coast" {
   expect main() == 0 and Stdout.out.contains("coast 4294967295")
 }
 
+test "the briefing that opens the program offers to play" {
+  run_as_written()
+  Env.arguments = ["--seed", "4"]
+  Stdin.after(1s, "qy")
+  expect main() == 0 and Stdout.out.contains("Press Enter to play coast 4")
+  expect not Stdout.out.contains("go back")
+}
+
 test "a seed that isn't a number in range is refused" {
   Env.arguments = ["--seed", each("-1", "4294967296", "lava")]
   expect main() == 2
