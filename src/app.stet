@@ -7,7 +7,8 @@ const notice_beats = 40
 
 pub data Notice { text: Text, beats_left: Size = notice_beats }
 
-pub type Dialog = briefing | quitting | verdict
+// The briefing opens the program, and `help` is the same page when the player asks for it.
+pub type Dialog = briefing | help | quitting | verdict
 
 pub type App {
   pub readonly seed: u32,

@@ -29,13 +29,14 @@ const key_guide = [
 pub fn show(edit app: App) {
   dialog = app.dialog else return
   match dialog {
-    :briefing => briefing(edit app)
+    :briefing => briefing(edit app, "Press Enter to play coast {app.seed}")
+    :help => briefing(edit app, "Press Enter to go back")
     :quitting => quitting(edit app)
     :verdict => verdict(edit app)
   }
 }
 
-fn briefing(edit app: App) {
+fn briefing(edit app: App, last_line: Str) {
   ui.dialog(
     "briefing",
     "HOLD THE HARBOR",
@@ -48,7 +49,7 @@ fn briefing(edit app: App) {
           ui.styled_text([Run { text: key.pad_end(14), style: bold }, Run { text: action }])
         }
       )
-      ui.label("Press Enter to play coast {app.seed}", style: bold, align: :center)
+      ui.label(last_line, style: bold, align: :center)
 
       if ui.is_pressed(:enter)
           or ui.is_pressed(:escape)

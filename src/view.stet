@@ -33,7 +33,7 @@ pub fn show(edit app: App) {
   if ui.is_pressed(:char('x')) { app.give(:take_back) }
   if ui.is_pressed(:char(' ')) { app.switch_pause() }
   if ui.is_pressed(:char('f')) { app.is_fast = not app.is_fast }
-  if ui.is_pressed(:char('?')) { app.dialog = :briefing }
+  if ui.is_pressed(:char('?')) { app.dialog = :help }
   if app.game.outcome() is not none {
     if ui.is_pressed(:enter) { app.dialog = :verdict }
     dialogs.after_game_keys(edit app)

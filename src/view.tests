@@ -191,7 +191,7 @@ test "Tab goes round the nozzles" {
 test "the briefing fits the screen, and holds the game and its keys" {
   var player = Player.new()
   screen = player.press("?b")
-  expect screen.contains("A fissure has opened") and screen.contains("Press Enter to play coast 1")
+  expect screen.contains("A fissure has opened") and screen.contains("Press Enter to go back")
   _ = player.wait(3)
   expect player.app.game == App.new(1).game
   expect not player.press("\r").contains("A fissure has opened")
