@@ -144,3 +144,24 @@ test "however a game ends, the map gives its result and warns of nothing" (
   expect not map.contains("(!!)")
   expect player.press("\r") == verdict
 }
+
+// Runs the game until a hose is lost, and returns the line that has the news.
+fn news_of_lost_hose(edit player: Player) -> Text {
+  count = player.app.game.hoses.lines.size
+  while player.app.is_running() and player.app.game.hoses.lines.size == count { player.app.beat() }
+  player.press("").lines()[22]
+}
+
+test "a hose that's lost with no pump on it brings no word of a pump" {
+  var player = Player.arriving(1)
+  _ = player.press_at(22, 11, "h ")
+  expect news_of_lost_hose(edit player).ends_with("  A hose is lost.")
+  expect 230 <= player.app.game.tick <= 250
+}
+
+test "a hose that's lost with a pump on it frees the pump, and the news says so" {
+  var player = channel_with(9000)
+  _ = player.press_at(21, 18, "hp")
+  news = news_of_lost_hose(edit player)
+  expect news.ends_with("  A hose is lost. Its pump is free.") and news.contains("Free pumps 3")
+}
