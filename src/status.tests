@@ -165,3 +165,14 @@ test "a hose that's lost with a pump on it frees the pump, and the news says so"
   news = news_of_lost_hose(edit player)
   expect news.ends_with("  A hose is lost. Its pump is free.") and news.contains("Free pumps 3")
 }
+
+// These hoses all draw from the middle of the channel, so they're lost in the same tick.
+test "the news tells of a free pump just when lava has freed one" {
+  var player = channel_with(9000)
+  for column in [19, 21, 22] { _ = player.press_at(column, 18, each("", "h", "hp")) }
+  before = player.app.game.hoses
+  news = news_of_lost_hose(edit player)
+  after = player.app.game.hoses
+  expect after.lines.is_empty() and news.contains("A hose is lost.") == (before.lines.size > 0)
+  expect news.contains("pump is free") == (after.free_pumps() > before.free_pumps())
+}
