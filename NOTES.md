@@ -26,6 +26,7 @@
 - Barrier orders on a tile that lava reaches are dropped. A barrier that's been built can't be removed, and one that lava has hardened over can be built on again.
 - One crew lays the hoses in turn, at two tiles a second. Moving a pump takes no time, and jets that overlap add up.
 - Lava cuts a hose back to the last tile before it where no other hose ends, and the hose sprays on from there. It's lost if there's no such tile on land, or if its intake is buried. Lost hose and its pump go back to the store.
+- The news of a lost hose is "A hose is lost.", with "Its pump is free." only if it had one. When several things go wrong at once, a freed pump is the news.
 - The bulldozer can build on land that lava has made in the sea, and where a home has burned.
 - Where hoses overlap, an order goes to the one that ends on the tile, and then to one that has a pump.
 - Tremors give 12 seconds of warning, or 5 for the first surge. The first and last surges come from the middle vent.

@@ -1,6 +1,7 @@
 // The state of the interface around a game, and what the player can do to it.
 import ./game { Game, Order }
 import ./grid { Tile, column_of, nearest_tile, row_of, tile_at }
+import ./orders { Setback }
 
 const fast_ticks_per_beat = 4
 const notice_beats = 40
@@ -61,10 +62,15 @@ pub fn App.beat(edit self) {
   ticks = if @is_fast { fast_ticks_per_beat } else { 1 }
   @age_notice()
   for _ in 0..ticks {
-    if @game.advance().last() is some(setback) { @notice = Notice { text: setback.message } }
+    if news_of(@game.advance()) is some(setback) { @notice = Notice { text: setback.message } }
   }
 
   if @game.outcome() is not none { (@dialog, @notice) = (:verdict, none) }
+}
+
+// There's room for one of a tick's setbacks. That's the last, unless a pump needs a new hose.
+fn news_of(setbacks: [Setback]) -> Setback? {
+  if setbacks.has(:pump_freed) { :pump_freed } else { setbacks.last() }
 }
 
 fn App.age_notice(edit self) {

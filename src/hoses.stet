@@ -147,7 +147,7 @@ fn Hoses.take_damage(edit self, land: Land, edit setbacks: List<Setback>) {
 
     taken = kept.map(each => each.nozzle()) + @lines[at + 1..].map(each => each.nozzle())
     rest = remains_of(hose, land, taken) else {
-      setbacks.push(:hose_lost)
+      setbacks.push(if hose.has_pump { :pump_freed } else { :hose_lost })
       continue
     }
 

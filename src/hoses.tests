@@ -113,6 +113,6 @@ test "a hose that's cut back to another's nozzle falls back further, or is lost 
 test "a hose is lost with its intake or its first length, and its pump is freed" {
   var land = shore(), hoses = one_jet()
   land.erupt(each(5, 45), 1000)
-  expect hoses.work_for(land, 2) == [:hose_lost]
+  expect hoses.work_for(land, 2) == [:pump_freed]
   expect hoses.free_pumps() == 3 and hoses.free_length() == hose_stock
 }

@@ -18,6 +18,7 @@ pub table Refusal | message: Str {
 pub table Setback | message: Str {
   home_burned     | "Lava has taken a home."
   hose_burned     | "Lava has burned a hose short."
-  hose_lost       | "A hose is lost. Its pump is free."
+  hose_lost       | "A hose is lost."
+  pump_freed      | "A hose is lost. Its pump is free."
   site_overrun    | "Lava has overrun a barrier site."
 }
