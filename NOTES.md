@@ -1,9 +1,7 @@
 # Notes
 
 ## Open questions about the spec
-- **When is a blocked harbor judged?** The spec says that the harbor is lost only when no open water connects the docks to the sea, and that the town survives if boats can reach the sea when the eruption ends. Molten lava can block the channel and then drain away. So the game ends early only when hardened rock has sealed the channel, which nothing can undo. Otherwise it's judged at the end.
-- **When does the eruption end?** The game waits until the last lava has hardened, up to about a minute after the vents stop. With README.md's fixed pumps, 25 of coasts 0 to 99 are open when the vents stop and are lost afterward. The alternative is to judge the harbor when the vents stop, which is easier.
-- **Is a pool that's cut off from the sea still shore?** A hose can draw from one for ever. The alternative is to lose the hose once its intake no longer connects to the sea.
+None.
 
 ## Rules that must always hold
 1. Lava only runs downhill, and favors no direction. It piles up behind a barrier until it's higher than the barrier or finds a way around.
@@ -18,7 +16,8 @@
 ## Other rules that a player would notice
 - Lava, boats and hoses pass only between tiles that share a side, so a diagonal line is a full wall.
 - The sea is any water on the edge of the map. A way to it from one of the three docks is enough.
-- A hose can draw from any open water, even a pool that lava has cut off from the sea.
+- A game ends early only when hardened rock seals the channel. Otherwise the harbor is judged when the last lava has hardened, and not when the vents stop.
+- A hose may draw from any open water, even a pool that's cut off from the sea.
 - Lava on the seabed leaves the water open until it reaches sea level.
 - Lava can't leave the map, and ponds against its edges.
 - Any depth of lava burns a home or a hose.
@@ -26,7 +25,7 @@
 - Barrier orders on a tile that lava reaches are dropped. A barrier that's been built can't be removed, and one that lava has hardened over can be built on again.
 - One crew lays the hoses in turn, at two tiles a second. Moving a pump takes no time, and jets that overlap add up.
 - Lava cuts a hose back to the last tile before it where no other hose ends, and the hose sprays on from there. It's lost if there's no such tile on land, or if its intake is buried. Lost hose and its pump go back to the store.
-- The news of a lost hose is "A hose is lost.", with "Its pump is free." only if it had one. When several things go wrong at once, a freed pump is the news.
+- The news of a lost hose is "A hose is lost.", with "Its pump is free." only if it had one. When several things go wrong in one tick, a freed pump is the news.
 - The bulldozer can build on land that lava has made in the sea, and where a home has burned.
 - Where hoses overlap, an order goes to the one that ends on the tile, and then to one that has a pump.
 - Tremors give 12 seconds of warning, or 5 for the first surge. The first and last surges come from the middle vent.

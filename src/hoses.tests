@@ -35,6 +35,15 @@ test "a hose runs from the nearest water, and sprays once it's laid and has a pu
   expect hoses.spray().sum() == 0 and hoses.free_pumps() == 3
 }
 
+test "a hose draws from a pool that's cut off from the sea" {
+  pool = tile_at(20, 10)
+  land = Land.new(List.filled_by(tile_count, tile => if tile == pool { -1000 } else { 0 }))
+  var hoses = Hoses.new()
+  hoses.lay(land, pool + 1)
+  hoses.switch_pump(pool + 1)
+  expect hoses.work_for(land, 100).is_empty() and hoses.spray().sum() == 21
+}
+
 test "a hose goes around lava, if it can" {
   var land = shore(), hoses = Hoses.new()
   for tile in [45, 44] { land.erupt(tile, 1) }
