@@ -12,6 +12,9 @@ None.
 6. I never have more pumps at work than the town owns, and I can put a free one on any hose. Water only comes through an unbroken hose from the shore.
 7. Nothing moves until I start the clock, or while I've paused, and I can still give orders.
 8. A held harbor always outscores a lost one, and of two held harbors, the one with more homes scores more.
+9. If I give no more orders, all that the forecast says comes true when it says, and it has left nothing out.
+10. The forecast never gives away where a surge will come from before its tremors begin.
+11. Looking changes nothing. The same orders at the same moments give the same game, whether the forecast is shown or not.
 
 ## Other rules that a player would notice
 - Lava, boats and hoses pass only between tiles that share a side, so a diagonal line is a full wall.
@@ -35,4 +38,10 @@ None.
 - The verdict counts "Homes saved" if the harbor is held, and "Homes standing" if it's lost.
 - Once a game is over, the top line says "Harbor held. Score N" or "Harbor lost. Score 0" in place of the news of the eruption, and no vent shows a warning. The lava, any sparks and the seismograph stay as they were at the end.
 - Enter on the map opens the verdict after a game, and does nothing during one.
+- After a game there's no forecast, and `v`, space and `f` do nothing. The next game shows the forecast if the last one did.
+- The forecast's times count from now, in the game's seconds, rounded up. A verdict that falls just as the first unannounced surge would start is within the forecast.
+- A tile with molten lava on it has no mark and no time, even under water. Once that lava has hardened, the tile is marked if more will come.
+- A nozzle stands out if lava will cut any part of its hose, laid or not, or bury its intake. Once it's been cut back, it stands out only if that will happen again.
+- "Closing in 49s" gives the time until the channel next closes, even if it would open again. It's there whether the forecast is shown or not, but never in place of "Channel BLOCKED" or "Channel SEALED".
+- Hose that's still to be laid is dashed, and a jet's reach is dotted.
 - "New coast" plays the next seed. Nothing is saved.
