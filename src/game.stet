@@ -6,7 +6,7 @@ import ./coast { Coast }
 import ./eruption { Eruption, Phase }
 import ./flow_law { has_flowed }
 import ./grid { Tile }
-import ./harbor { Passage, is_free_of_rock, is_sailable }
+import ./harbor { Passage, Sounding, is_free_of_rock, is_sailable }
 import ./hoses { Hoses, are_spared, is_sound }
 import ./land { Land, has_erupted }
 import ./orders { Refusal, Setback }
@@ -24,6 +24,7 @@ pub type Game {
   pub readonly homes: List<Home>,
   pub readonly eruption: Eruption,
   pub readonly passage: Passage,
+  soundings: List<Sounding>,
   pub readonly bulldozer: Bulldozer = Bulldozer.new(),
   pub readonly hoses: Hoses = Hoses.new(),
   pub readonly tick: Size = 0,
@@ -36,6 +37,7 @@ pub type Game {
       and any path: List<Tile> { is_free_of_rock(path, @land, @docks) }
     :sealed => every path: List<Tile> { not is_free_of_rock(path, @land, @docks) }
   }
+  claim @soundings == harbor.soundings(@land)
   // The docks and the timetable are fixed for the whole game.
   claim every method { @docks == old @docks and @eruption == old @eruption }
 
@@ -49,6 +51,7 @@ pub fn Game.on(coast: Coast, take eruption: Eruption) -> Game {
   land = Land.new(coast.heights)
   Game {
     passage: harbor.passage(land, coast.docks),
+    soundings: harbor.soundings(land),
     land,
     docks: coast.docks,
     homes: coast.homes.map(tile => Home { tile }),
@@ -206,7 +209,12 @@ pub fn Game.advance(edit self) -> List<Setback> {
     @land.cells[tile] == built.cells[tile].cooled(Jets(@hoses.jets_on(tile)))
   }
 
-  @passage = harbor.passage(@land, @docks)
+  // The search is the slowest part of a tick, and few ticks move the shore.
+  soundings = harbor.soundings(@land)
+  if soundings != @soundings {
+    (@passage, @soundings) = (harbor.passage(@land, @docks), soundings)
+  }
+
   @tick += 1
   setbacks
 }

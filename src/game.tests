@@ -229,6 +229,14 @@ test "the same pumps do as well on a coast as on its mirror image" {
   for tile, cell in game.land.cells { expect image.land.cells[across(tile)] == cell }
 }
 
+test "the boat's route is always the one that a new search would find" {
+  var game = Game.new(each(u32(4), u32(15)))
+  while game.outcome() is none {
+    _ = game.advance()
+    expect game.passage == harbor.passage(game.land, game.docks)
+  }
+}
+
 // Spreads the sea inward from the edges until it stops. It shares no code with the game's search.
 fn sea_reaches_a_dock(game: Game) -> Bool {
   var is_sea = List.filled(800, false), has_spread = true

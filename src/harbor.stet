@@ -1,4 +1,5 @@
 // Judges whether boats can get from the docks to the sea, which is any water on the map's edge.
+import ./cell { Cell }
 import ./grid { Tile, are_adjacent, is_on_edge }
 import ./land { Land }
 import ./paths
@@ -28,6 +29,16 @@ pub spec fn is_sailable(path: [Tile], land: Land, docks: [Tile]) -> Bool {
 pub spec fn is_free_of_rock(path: [Tile], land: Land, docks: [Tile]) -> Bool {
   leads_to_sea(path, docks) and every i in 0..path.size { land.cells[path[i]].floor() < 0 }
 }
+
+// What a boat finds on a tile: water, molten lava over the seabed, or solid ground.
+pub type Sounding = afloat | molten | aground
+
+fn sounding(cell: Cell) -> Sounding {
+  if cell.floor() >= 0 { :aground } else if cell.is_open_water() { :afloat } else { :molten }
+}
+
+// The passage depends on nothing else in the land, so it holds for as long as these do.
+pub fn soundings(land: Land) -> List<Sounding> { land.cells.map(sounding) }
 
 pub fn passage(land: Land, docks: [Tile]) -> Passage {
   claim match result {

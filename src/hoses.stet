@@ -1,6 +1,6 @@
 // The hoses that carry seawater from the shore, and the few pumps that drive them.
 import ./cell { Jets }
-import ./grid { Tile, are_adjacent, column_of, row_of, tile_count }
+import ./grid { Tile, are_adjacent, column_of, columns, row_of, tile_count }
 import ./land { Land }
 import ./orders { Refusal, Setback }
 import ./paths
@@ -26,9 +26,15 @@ pub fn Hose.is_spraying(self) -> Bool { @has_pump and @is_laid() }
 
 // A jet covers a rough circle, two tiles out from its nozzle.
 pub fn is_in_reach(nozzle: Tile, tile: Tile) -> Bool {
+  claim if result { (tile - nozzle).abs() <= reach_span }
+
   (across, down) = (column_of(tile) - column_of(nozzle), row_of(tile) - row_of(nozzle))
+  prove if across * across + down * down <= 5 { across.abs() <= 2 and down.abs() <= 2 }
   across * across + down * down <= 5
 }
+
+// No tile in reach has a number that's further than this from the nozzle's.
+const reach_span = 2 * columns + 2
 
 spec fn is_joined(path: [Tile]) -> Bool {
   every i in 1..path.size { are_adjacent(path[i - 1], path[i]) }
@@ -181,7 +187,31 @@ pub fn Hoses.spray(self) -> List<Jets> {
   claim result.size == tile_count and every tile: Tile { result[tile] == @jets_on(tile) }
 
   nozzles = @lines.filter(hose => hose.is_spraying()).map(hose => hose.nozzle())
-  List.filled_by(tile_count, tile => Jets(nozzles.count(nozzle => is_in_reach(nozzle, tile))))
+  var spray = List.filled(tile_count, Jets(0))
+  for at, nozzle in nozzles {
+    invariant spray.size == tile_count and every tile: Tile {
+      spray[tile] == nozzles[..at].count(each => is_in_reach(each, tile))
+    }
+
+    add_jet(edit spray, nozzle)
+  }
+
+  spray
+}
+
+fn add_jet(edit spray: [Jets], nozzle: Tile) {
+  require spray.size == tile_count
+  claim every tile: Tile {
+    spray[tile] == old spray[tile] + Int(is_in_reach(nozzle, tile))
+  }
+
+  for tile in max(nozzle - reach_span, 0)..min(nozzle + reach_span + 1, tile_count) {
+    invariant every each: Tile {
+      spray[each] == old spray[each] + Int(each < tile and is_in_reach(nozzle, each))
+    }
+
+    if is_in_reach(nozzle, tile) { spray[tile] += 1 }
+  }
 }
 
 // Works for a tick, and returns how many hoses are spraying each tile.
