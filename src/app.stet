@@ -1,4 +1,5 @@
 // The state of the interface around a game, and what the player can do to it.
+import ./forecast { Forecast }
 import ./game { Game, Order }
 import ./grid { Tile, column_of, nearest_tile, row_of, tile_at }
 import ./orders { Setback }
@@ -14,6 +15,7 @@ pub type Dialog = briefing | help | quitting | verdict
 pub type App {
   pub readonly seed: u32,
   pub readonly game: Game,
+  pub readonly forecast: Forecast,
   pub readonly cursor: Tile,
   pub readonly notice: Notice? = none,
   pub dialog: Dialog? = none,
@@ -30,7 +32,7 @@ pub fn App.on(seed: u32, take game: Game) -> App {
   // **Every game starts paused,** at normal speed.
   claim result.is_paused and not result.has_started and not result.is_fast
 
-  App { seed, game, cursor: tile_at(20, 6) }
+  App { seed, forecast: Forecast.of(game), game, cursor: tile_at(20, 6) }
 }
 
 // The cursor stops at the edges of the map.
@@ -62,7 +64,9 @@ pub fn App.beat(edit self) {
   ticks = if @is_fast { fast_ticks_per_beat } else { 1 }
   @age_notice()
   for _ in 0..ticks {
+    if @game.outcome() is not none { break }
     if news_of(@game.advance()) is some(setback) { @notice = Notice { text: setback.message } }
+    @forecast.follow(@game)
   }
 
   if @game.outcome() is not none { (@dialog, @notice) = (:verdict, none) }
@@ -85,5 +89,10 @@ pub fn App.give(edit self, order: Order) {
   claim @is_paused == old @is_paused
 
   @notice = none
-  @game.give(order, @cursor) catch refusal { @notice = Notice { text: refusal.message } }
+  @game.give(order, @cursor) catch refusal {
+    @notice = Notice { text: refusal.message }
+    return
+  }
+
+  @forecast = Forecast.of(@game)
 }

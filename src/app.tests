@@ -1,4 +1,5 @@
-// How a game starts.
+// How a game starts, and how its forecast keeps up.
+import random
 import ./player { Player }
 
 const prompt = "Give your orders, then press space."
@@ -63,5 +64,21 @@ test "nothing moves before space is pressed on the map, whatever else is" (choic
     _ = player.wait(1)
     game = player.app.game
     expect game.tick == 0 and game.land == start.land and game.homes == start.homes
+  }
+}
+
+test "the forecast is always as good as new, through orders, fast forward and the end" (seed: u32) {
+  set_time_limit(120s)
+  var app = App.new(seed), rng = random.new(seed)
+  app.switch_pause()
+  while app.is_running() {
+    app.move_cursor(
+      rng.between(12, 28) - column_of(app.cursor),
+      rng.between(3, 13) - row_of(app.cursor),
+    )
+    for _ in 0..2 { app.give(Order.all[rng.below(4)]) }
+    app.is_fast = rng.chance(0.5)
+    for _ in 0..max(rng.between(-50, 300), 0) { app.beat() }
+    expect app.forecast == Forecast.of(app.game)
   }
 }

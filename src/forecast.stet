@@ -35,6 +35,12 @@ pub fn Forecast.of(game: Game) -> Forecast {
   Forecast { ticks, verdict: verdict_of(now), announced }
 }
 
+// Keeps up with a game that has just run a tick. What was foreseen still holds, so there's only
+// more to work out when a surge is announced or ends.
+pub fn Forecast.follow(edit self, game: Game) {
+  if announced_surge(game) == @announced { @ticks.remove(0) } else { self = Forecast.of(game) }
+}
+
 // The surge whose tremors have begun, until it ends.
 fn announced_surge(game: Game) -> Surge? {
   match game.phase() {

@@ -59,6 +59,13 @@ pub fn Player.press_at(edit self, column: Int, row: Int, keys: Str) -> Text {
   @press(keys)
 }
 
+// Lets the clock run to this tick and pauses there, and returns the text on the screen.
+pub fn Player.play_to(edit self, tick: Int) -> Text {
+  if @app.is_paused { _ = @press(" ") }
+  while @app.is_running() and @app.game.tick < tick { @app.beat() }
+  @press(if @app.is_running() { " " } else { "" })
+}
+
 // Lets the clock run until the game ends, and returns the text on the screen.
 pub fn Player.finish(edit self) -> Text {
   if @app.is_paused { _ = @press(" ") }

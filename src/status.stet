@@ -4,6 +4,7 @@ import extra/tui { Run, Style }
 import ./app { App }
 import ./cell { Cell, Heat, max_heat, meter }
 import ./eruption { ticks_per_second }
+import ./forecast { Forecast }
 import ./game { Game }
 import ./grid { Tile }
 import ./palette
@@ -23,23 +24,25 @@ pub fn headline(app: App) {
     }
 
     ui.label(seismograph(game), style: Style { color: :yellow })
-    ui.styled_text([result_or_forecast(game)], wraps: false, width: :fill)
-    ui.styled_text([harbor_report(game)], wraps: false)
+    ui.styled_text([result_or_news(game)], wraps: false, width: :fill)
+    ui.styled_text([harbor_report(game, app.forecast)], wraps: false)
     ui.label(" Homes {game.homes_standing()}/{game.homes.size} ")
   })
 }
 
-fn result_or_forecast(game: Game) -> Run {
-  outcome = game.outcome() else return forecast(game)
+fn result_or_news(game: Game) -> Run {
+  outcome = game.outcome() else return eruption_news(game)
   match outcome {
     :held => Run { text: "Harbor held. Score {game.score()}", style: good }
     :lost => Run { text: "Harbor lost. Score {game.score()}", style: danger }
   }
 }
 
-fn seconds_until(game: Game, tick: Int) -> Int { (tick - game.tick).ceil_div(ticks_per_second) }
+fn seconds(ticks: Int) -> Int { ticks.ceil_div(ticks_per_second) }
 
-fn forecast(game: Game) -> Run {
+fn seconds_until(game: Game, tick: Int) -> Int { seconds(tick - game.tick) }
+
+fn eruption_news(game: Game) -> Run {
   count = game.eruption.surges.size
   match game.phase() {
     :lull => Run { text: "The fissure is quiet, for now" }
@@ -55,8 +58,12 @@ fn forecast(game: Game) -> Run {
   }
 }
 
-fn harbor_report(game: Game) -> Run {
+fn harbor_report(game: Game, forecast: Forecast) -> Run {
   match game.passage {
+    :open(_) if forecast.ticks_until(:channel_closes) is some(ticks) => Run {
+      text: "Closing in {seconds(ticks)}s",
+      style: caution,
+    }
     :open(_) => Run { text: "Channel open", style: good }
     :blocked => Run { text: "Channel BLOCKED", style: danger }
     :sealed => Run { text: "Channel SEALED", style: danger }

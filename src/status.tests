@@ -25,26 +25,27 @@ fn channel_with(lava: Size, later: [Surge] = []) -> Player {
   Player.on(coast, [Surge { number: 1, vent: channel[1], start: 10, end: 11, rate: lava }] + later)
 }
 
-// What the headline should say, going only by the heights in the channel.
+// What the headline should say, going only by the heights in the channel, and by when lava lands.
 fn truth_about(game: Game) -> (Str, Color) {
   cells = channel.map(tile => game.land.cells[tile])
-  if cells.any(cell => cell.rock >= 2 * meter) { return ("SEALED", :red) }
-  if cells.any(cell => cell.rock + cell.lava >= 2 * meter) {
-    ("BLOCKED", :red)
-  } else {
-    ("open", :green)
+  if cells.any(cell => cell.rock >= 2 * meter) { return ("Channel SEALED", :red) }
+  if cells.any(cell => cell.rock + cell.lava >= 2 * meter) { return ("Channel BLOCKED", :red) }
+  match game.tick {
+    0 => ("Closing in 2s", :yellow)
+    1..=10 => ("Closing in 1s", :yellow)
+    else => ("Channel open", :green)
   }
 }
 
 test "the headline follows the channel as it's blocked, and then drains or is sealed" {
-  (lava, course) = each((4500, "open BLOCKED open"), (9000, "open BLOCKED SEALED"))
+  (lava, ending) = each((4500, "Channel open"), (9000, "Channel SEALED"))
   var player = channel_with(lava), reports = List<Text>()
   loop {
     (word, color) = truth_about(copy player.app.game)
     if reports.last() != word {
       reports.push(word)
       frame = player.frame()
-      [(column, 0)] = places_of(frame, "Channel {word} ") else panic("not {word}: {frame.text()}")
+      [(column, 0)] = places_of(frame, "{word} ") else panic("not {word}: {frame.text()}")
       expect glyphs(frame)[0][column].style.color == color
     }
 
@@ -52,7 +53,27 @@ test "the headline follows the channel as it's blocked, and then drains or is se
     player.app.beat()
   }
 
-  expect reports.join(" ") == course
+  expect reports == ["Closing in 2s", "Closing in 1s", "Channel BLOCKED", ending]
+}
+
+test "a channel that has opened again warns of its next closing, but not while it's blocked" {
+  var player =
+    channel_with(4500, [Surge { number: 2, vent: channel[1], start: 131, end: 132, rate: 9000 }])
+  expect player.play_to(11).contains("Channel BLOCKED")
+  expect player.play_to(100).contains("Closing in 4s")
+  expect player.play_to(131).contains("Closing in 1s")
+  expect player.play_to(132).contains("Channel BLOCKED")
+}
+
+test "the headline warns of a closing once its tremors begin, and heeds an order at once" {
+  var player = Player.arriving(4)
+  expect player.play_to(369).contains("Channel open")
+  expect player.play_to(370).contains("Closing in 49s")
+  expect player.press_at(14, 11, "hp").contains("Channel open")
+  expect player.press("x").contains("Closing in 49s")
+  expect player.play_to(854).contains("Closing in 1s")
+  expect player.play_to(855).contains("Channel BLOCKED")
+  expect player.finish().contains("Harbor lost") and player.app.game.tick == 859
 }
 
 test "the boat sails only while the channel is open" {
