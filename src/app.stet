@@ -22,6 +22,7 @@ pub type App {
   pub readonly is_paused: Bool = true,
   pub readonly has_started: Bool = false,
   pub is_fast: Bool = false,
+  pub wants_forecast: Bool = false,
 }
   // **A game stays paused until the player starts its clock.**
   claim @is_paused or @has_started
@@ -33,6 +34,18 @@ pub fn App.on(seed: u32, take game: Game) -> App {
   claim result.is_paused and not result.has_started and not result.is_fast
 
   App { seed, forecast: Forecast.of(game), game, cursor: tile_at(20, 6) }
+}
+
+// Starts another game, and keeps only whether the forecast is shown.
+pub fn App.restart(edit self, seed: u32) {
+  wants_forecast = @wants_forecast
+  self = App.new(seed)
+  @wants_forecast = wants_forecast
+}
+
+// There's no forecast after a game.
+pub fn App.shown_forecast(self) -> read Forecast? {
+  if @wants_forecast and @game.outcome() is none { @forecast } else { none }
 }
 
 // The cursor stops at the edges of the map.

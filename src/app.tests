@@ -47,6 +47,25 @@ test "the call for orders gives way to a refusal, until the next order" {
   expect player.press("b").contains(prompt)
 }
 
+test "after a game there's no forecast, and v, space and f do nothing" {
+  var player = Player.arriving(4)
+  _ = (player.press("v"), player.finish())
+  expect player.press("\x1b").contains("low ██████ high")
+  (screen, before) = (player.frame().runs(), player.app)
+  _ = player.press(each("v", " ", "f"))
+  expect player.frame().runs() == screen and player.app == before
+
+  retry = player.press("r")
+  expect retry.starts_with(" PAUSED") and retry.contains("Next 49s: 3 homes burn")
+}
+
+test "the forecast stays shown or hidden through a retry or a new coast" {
+  var player = Player.arriving(4)
+  keys = each("", "v", "vv")
+  _ = (player.press(keys), player.finish(), player.press(each("", "\x1b")))
+  expect player.press(each("r", "n")).contains("Next ") == (keys == "v")
+}
+
 type Choices = List<u8> where it.size <= 20
 
 test "nothing moves before space is pressed on the map, whatever else is" (choices: Choices) {

@@ -22,6 +22,7 @@ const key_guide = [
   ("p", "put a pump on this hose, or free its pump"),
   ("x", "take up this hose, or cancel this barrier order"),
   ("tab", "go to the next nozzle"),
+  ("v", "show or hide the forecast"),
   ("space", "pause, and go on giving orders"),
   ("f  ?  q", "fast forward, this page, quit"),
 ]
@@ -97,7 +98,7 @@ fn verdict(edit app: App) {
 }
 
 pub fn after_game_keys(edit app: App) {
-  if ui.is_pressed(:char('r')) { app = App.new(app.seed) }
-  if ui.is_pressed(:char('n')) { app = App.new(app.seed +% 1) }
+  if ui.is_pressed(:char('r')) { app.restart(app.seed) }
+  if ui.is_pressed(:char('n')) { app.restart(app.seed +% 1) }
   if ui.is_pressed(:char('q')) { ui.quit() }
 }

@@ -6,7 +6,6 @@ import ./cell { Cell, Heat, max_heat, meter }
 import ./eruption { ticks_per_second }
 import ./forecast { Forecast }
 import ./game { Game }
-import ./grid { Tile }
 import ./palette
 import ./picture { speckle }
 
@@ -104,11 +103,11 @@ pub fn crews(app: App) {
 }
 
 const main_keys = [
-  ("arrows", "move"),
   ("b", "barrier"),
   ("h", "hose"),
   ("p", "pump"),
   ("x", "remove"),
+  ("v", "forecast"),
   ("space", "pause"),
   ("f", "fast"),
   ("?", "help"),
@@ -134,12 +133,32 @@ pub fn keys(game: Game) {
   ui.styled_text(runs, wraps: false)
 }
 
-// Describes the tile under the cursor, beside a key to the colors.
-pub fn survey(game: Game, cursor: Tile) {
-  ui.row(gap: 1, () => {
-    ui.label(" {describe(game.land.cells[cursor])}", width: :fill)
+// Describes the tile under the cursor, beside the forecast's summary or a key to the colors.
+pub fn survey(app: App) {
+  game = app.game
+  ground = describe(game.land.cells[app.cursor])
+  ui.row(gap: 1, () => if app.shown_forecast() is some(forecast) {
+    arrival = forecast.arrivals(game)[app.cursor].map(ticks => ", lava in {seconds(ticks)}s")
+    ui.label(" {ground}{arrival else ""}", width: :fill)
+    ui.label("{summary(game, forecast)} ", style: Style { bold: true })
+  } else {
+    ui.label(" {ground}", width: :fill)
     ui.styled_text(color_key(), wraps: false)
   })
+}
+
+fn summary(game: Game, forecast: Forecast) -> Text {
+  span = seconds(forecast.span())
+  if forecast.verdict is some(verdict) {
+    return "In {span}s: harbor {verdict.outcome.name}, score {verdict.score}"
+  }
+
+  homes = forecast.burning_homes(game).size
+  match homes {
+    0 => "Next {span}s: no home burns"
+    1 => "Next {span}s: 1 home burns"
+    else => "Next {span}s: {homes} homes burn"
+  }
 }
 
 fn meters(height: Int) -> Text { "{(F64(height) / F64(meter)).to_fixed(1)} m" }

@@ -197,3 +197,95 @@ test "the news tells of a free pump just when lava has freed one" {
   expect after.lines.is_empty() and news.contains("A hose is lost.") == (before.lines.size > 0)
   expect news.contains("pump is free") == (after.free_pumps() > before.free_pumps())
 }
+
+// The description of this tile, without the summary that's beside it.
+fn description_at(edit player: Player, column: Int, row: Int) -> Text {
+  player.press_at(column, row, "").lines()[21].cut_text("  ").0
+}
+
+test "v puts a summary in place of the key to the colors, and says when lava will come" {
+  var player = Player.arriving(1)
+  hidden = player.press_at(21, 9, "")
+  expect hidden.contains("low ██████ high") and not hidden.contains("lava in")
+
+  shown = player.press("v")
+  expect shown.lines()[21].ends_with("  Next 52s: 2 homes burn") and not shown.contains("low █")
+  expect shown.starts_with(" PAUSED") and shown.lines()[0].contains("Channel open")
+  expect description_at(edit player, 21, 9).ends_with(" m, lava in 17s")
+  expect description_at(edit player, 21, 10).ends_with(" m, lava in 20s")
+  expect description_at(edit player, 22, 15).ends_with(" m deep, lava in 30s")
+  expect description_at(edit player, 18, 9).ends_with(" m")
+
+  expect player.play_to(100).contains("Next 42s: 2 homes burn")
+  expect description_at(edit player, 21, 9).ends_with(", lava in 7s")
+  again = player.press("v")
+  expect again.contains("low ██████ high") and not again.contains("lava in")
+}
+
+test "the summary heeds each order at once, and the homes that it spares do stand" {
+  var player = Player.arriving(1)
+  expect player.press_at(20, 9, "vh").contains("Next 52s: 2 homes burn")
+  expect player.press("p").contains("Next 52s: 1 home burns")
+  expect player.press_at(20, 8, "hp").contains("Next 52s: no home burns")
+  expect player.play_to(520).contains("Homes 36/36")
+}
+
+test "the time for a barrier site counts on the bulldozer's order of work" {
+  var player = Player.arriving(1)
+  _ = (player.press_at(21, 8, "vb"), player.press_at(22, 8, "b"))
+  expect description_at(edit player, 22, 8).ends_with(", lava in 10s")
+  _ = (player.press_at(21, 8, "x"), player.press_at(22, 8, "xb"), player.press_at(21, 8, "b"))
+  expect description_at(edit player, 22, 8).ends_with(", lava in 16s")
+}
+
+test "lava that hardens as it arrives is foreseen too" {
+  var player = Player.arriving(1)
+  _ = player.press_at(23, 9, "vhp")
+  expect description_at(edit player, 21, 10).ends_with(", lava in 25s")
+
+  tile = tile_at(21, 10)
+  for tick in [244, 245] {
+    _ = player.play_to(tick)
+    expect player.app.game.homes.any(home => home.tile == tile and home.is_standing)
+      == (tick == 244)
+    expect player.app.game.land.cells[tile].lava == 0
+  }
+}
+
+test "the forecast takes in a surge at the moment that its tremors begin" {
+  var player = Player.arriving(1)
+  _ = player.press_at(26, 5, "v")
+  before = player.play_to(399)
+  expect before.contains("Next 13s: no home burns") and not before.contains("lava in")
+  expect player.play_to(400).contains("Next 58s: no home burns")
+  expect description_at(edit player, 26, 5).ends_with(", lava in 17s")
+}
+
+test "the summary gives a verdict that's in sight, until an order averts it" {
+  var player = Player.arriving(4)
+  _ = player.play_to(370)
+  expect player.press("v").contains("In 49s: harbor lost, score 0")
+  expect player.press_at(14, 11, "hp").contains("Next 55s: no home burns")
+  expect player.press("x").contains("In 49s: harbor lost, score 0")
+}
+
+test "a game ends as foreseen, whether the forecast is shown all along, never, or on and off" {
+  (first, later) = each(("v", ""), ("", ""), ("", "v"))
+  var player = Player.arriving(15), unwatched = Game.new(15)
+  _ = player.press(first)
+  for tick in [400, 1300, 2210] { _ = (player.play_to(tick), player.press(later)) }
+  expect player.press("").contains("In 91s: harbor held, score 3300") == (first + later == "v")
+
+  expect player.finish().contains("Harbor held. Score 3300") and player.app.game.tick == 3114
+  while unwatched.outcome() is none { _ = unwatched.advance() }
+  expect player.app.game == unwatched
+}
+
+test "the line of keys and the briefing give v, with nothing cut short" {
+  var player = Player.arriving(4_294_967_295)
+  expect player.press("").lines()[23].trim()
+    == "b barrier  h hose  p pump  x remove  v forecast  space pause  f fast  ? help"
+  briefing = player.press("?")
+  expect briefing.contains("v             show or hide the forecast")
+  expect briefing.contains("Press Enter to go back") and not briefing.contains("…")
+}

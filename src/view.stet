@@ -21,7 +21,7 @@ table Direction | arrow: Key | letter: Char | capital: Char | columns: Int | row
 pub fn show(edit app: App) {
   status.headline(app)
   ui.canvas((edit frame) => map_view.draw(edit frame, app.game, app.cursor))
-  status.survey(app.game, app.cursor)
+  status.survey(app)
   status.crews(app)
   status.keys(app.game)
 
@@ -31,14 +31,15 @@ pub fn show(edit app: App) {
   if ui.is_pressed(:char('p')) { app.give(:pump) }
   if ui.is_pressed(:tab) { app.visit_next_nozzle() }
   if ui.is_pressed(:char('x')) { app.give(:take_back) }
-  if ui.is_pressed(:char(' ')) { app.switch_pause() }
-  if ui.is_pressed(:char('f')) { app.is_fast = not app.is_fast }
   if ui.is_pressed(:char('?')) { app.dialog = :help }
   if app.game.outcome() is not none {
     if ui.is_pressed(:enter) { app.dialog = :verdict }
     dialogs.after_game_keys(edit app)
-  } else if ui.is_pressed(:char('q')) {
-    app.dialog = :quitting
+  } else {
+    if ui.is_pressed(:char('v')) { app.wants_forecast = not app.wants_forecast }
+    if ui.is_pressed(:char(' ')) { app.switch_pause() }
+    if ui.is_pressed(:char('f')) { app.is_fast = not app.is_fast }
+    if ui.is_pressed(:char('q')) { app.dialog = :quitting }
   }
 
   if app.is_running() and ui.every("beat", 1s / ticks_per_second) { app.beat() }
