@@ -22,7 +22,7 @@ const key_guide = [
   ("p", "put a pump on this hose, or free its pump"),
   ("x", "take up this hose, or cancel this barrier order"),
   ("tab", "go to the next nozzle"),
-  ("v", "show or hide the forecast"),
+  ("v", "show or hide the forecast: lava ◆ within 10s, ◇ later"),
   ("space", "pause, and go on giving orders"),
   ("f  ?  q", "fast forward, this page, quit"),
 ]

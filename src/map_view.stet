@@ -1,5 +1,7 @@
-// Draws the map: the land, what stands on it, and the cursor.
+// Draws the map: the land, what stands on it, the cursor and any forecast.
 import extra/tui { Frame, Style }
+import ./forecast { Forecast }
+import ./forecast_view
 import ./game { Game }
 import ./grid { Tile }
 import ./hose_view
@@ -19,7 +21,7 @@ const alarm = rgb(0xffd21f)
 const sparks = ["*'", "°*", "'°", "**"]
 const ticks_per_boat_step = 5
 
-pub fn draw(edit frame: Frame, game: Game, cursor: Tile) {
+pub fn draw(edit frame: Frame, game: Game, cursor: Tile, forecast: read Forecast?) {
   picture = Picture.new(game.land, frame, cursor, game.tick)
   picture.paint(edit frame)
   hose_view.draw_spray(edit frame, picture, game)
@@ -29,6 +31,7 @@ pub fn draw(edit frame: Frame, game: Game, cursor: Tile) {
   hose_view.draw_hoses(edit frame, picture, game)
   draw_barrier_sites(edit frame, picture, game)
   draw_cursor(edit frame, picture, cursor)
+  if forecast is some(shown) { forecast_view.draw(edit frame, picture, game, shown) }
 }
 
 fn draw_town(edit frame: Frame, picture: Picture, game: Game) {

@@ -286,6 +286,6 @@ test "the line of keys and the briefing give v, with nothing cut short" {
   expect player.press("").lines()[23].trim()
     == "b barrier  h hose  p pump  x remove  v forecast  space pause  f fast  ? help"
   briefing = player.press("?")
-  expect briefing.contains("v             show or hide the forecast")
+  expect briefing.contains("v             show or hide the forecast: lava ◆ within 10s, ◇ later")
   expect briefing.contains("Press Enter to go back") and not briefing.contains("…")
 }

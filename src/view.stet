@@ -20,7 +20,7 @@ table Direction | arrow: Key | letter: Char | capital: Char | columns: Int | row
 // This runs again after every key or timer, so the state changes only inside a handler.
 pub fn show(edit app: App) {
   status.headline(app)
-  ui.canvas((edit frame) => map_view.draw(edit frame, app.game, app.cursor))
+  ui.canvas((edit frame) => map_view.draw(edit frame, app.game, app.cursor, app.shown_forecast()))
   status.survey(app)
   status.crews(app)
   status.keys(app.game)

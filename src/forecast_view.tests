@@ -1,0 +1,148 @@
+// These find the forecast on the map as a player would, by seeing what v changes.
+import random
+
+import ./grid { Tile, column_of, row_of, tile_at, tile_count }
+import ./player { Player }
+import ./screen { Glyph, glyphs, shade_of }
+
+// The map with the forecast hidden and shown. At 80 by 24, a tile is two characters.
+data Look { hidden: List<List<Glyph>>, shown: List<List<Glyph>> }
+
+fn look(edit player: Player) -> Look {
+  player.app.wants_forecast = false
+  hidden = glyphs(player.frame())
+  _ = player.press("v")
+  Look { hidden, shown: glyphs(player.frame()) }
+}
+
+// Each of the tile's characters, without the forecast and with it.
+fn Look.at(self, tile: Tile) -> List<(Glyph, Glyph)> {
+  (column, row) = (2 * column_of(tile), row_of(tile) + 1)
+  [column, column + 1].map(each => (@hidden[row][each], @shown[row][each]))
+}
+
+// An urgent mark is pink, and any other is violet.
+fn Look.mark_on(self, tile: Tile) -> Mark? {
+  (_, glyph) = try @at(tile).first_where(((was, now)) => was.style.color != now.style.color)
+  ink = shade_of(glyph.style.color)
+  expect min(ink.red, ink.blue) > ink.green + 40
+  is_pink = ink.red > ink.blue
+  expect glyph.char != if is_pink { '◇' } else { '◆' }
+  if is_pink { :urgent } else { :later }
+}
+
+fn Look.marks(self) -> List<Mark> {
+  List.filled_by(tile_count, tile => @mark_on(tile)).filter_map(mark => mark)
+}
+
+test "nothing is marked until v is pressed, and another v takes the marks away" {
+  var player = Player.arriving(1)
+  first = player.frame()
+  expect not first.text().contains("◇") and not first.text().contains("◆")
+  expect player.press("v").contains("◇")
+  _ = player.press("v")
+  expect player.frame().runs() == first.runs()
+}
+
+test "the tiles that lava will reach are marked, on land and at sea, and the nearest as urgent" {
+  var player = Player.arriving(1)
+  seen = look(edit player)
+  expect seen.marks().size == 63 and seen.marks().count(mark => mark == :urgent) == 19
+  expect seen.mark_on(tile_at(21, 9)) == :later and seen.mark_on(tile_at(22, 15)) == :later
+  expect seen.mark_on(tile_at(18, 9)) is none
+}
+
+test "a surge's marks appear when its tremors begin" {
+  var player = Player.arriving(1)
+  for (tick, count) in [(399, 0), (400, 40)] {
+    _ = player.play_to(tick)
+    expect look(edit player).marks().size == count
+  }
+}
+
+test "a mark turns urgent 10 seconds before the lava comes, and stays if that hardens and more follows" {
+  var player = Player.arriving(1)
+  _ = player.press_at(23, 9, "hp")
+  for (tick, mark) in [(144, Mark.later), (145, :urgent), (244, :urgent)] {
+    _ = player.play_to(tick)
+    expect look(edit player).mark_on(tile_at(21, 10)) == mark
+  }
+
+  _ = player.play_to(245)
+  crust = copy player.app.game.land.cells[tile_at(21, 10)]
+  expect crust.lava == 0
+    and crust.rock > 0
+    and look(edit player).mark_on(tile_at(21, 10)) == :urgent
+  _ = player.play_to(345)
+  later = player.app.game.land.cells[tile_at(21, 10)]
+  expect later.lava + later.rock > crust.rock
+}
+
+test "a tile with molten lava on it has no mark" {
+  var player = Player.arriving(1)
+  _ = player.play_to(200)
+  seen = look(edit player)
+  expect player.app.game.land.cells[tile_at(22, 8)].lava > 0
+  for tile, cell in player.app.game.land.cells {
+    if cell.lava > 0 { expect seen.mark_on(tile) is none }
+  }
+}
+
+test "there are no marks after a game" {
+  var player = Player.arriving(4)
+  _ = (player.finish(), player.press("\x1b"))
+  map = player.frame().runs()
+  player.app.wants_forecast = true
+  expect player.frame().runs() == map
+}
+
+// The ground behind a diamond is between the two halves of the character that it replaced.
+fn keeps_ground(was: Glyph, now: Glyph) -> Bool {
+  if was.char != '▀' { return now.style.background == was.style.background }
+  (top, bottom) = (shade_of(was.style.color), shade_of(was.style.background))
+  behind = shade_of(now.style.background)
+  (top.red + bottom.red - 2 * behind.red).abs() <= 2
+    and (top.green + bottom.green - 2 * behind.green).abs() <= 2
+    and (top.blue + bottom.blue - 2 * behind.blue).abs() <= 2
+}
+
+// Every tile that lava will reach is marked, and no other. Nothing is hidden or cut short.
+fn check_screen(edit player: Player) {
+  seen = look(edit player)
+  for tile, arrival in player.app.forecast.arrivals(player.app.game) {
+    expect seen.mark_on(tile)
+      == arrival.map(ticks => if ticks <= 100 { Mark.urgent } else { :later })
+    for (was, now) in seen.at(tile) {
+      if was.char is '[' | ']' { expect now == was }
+      if now.char != was.char {
+        expect was.char is '▀' | ' ' | '\'' | ',' | '·' and now.char is '◇' | '◆'
+        expect keeps_ground(was, now)
+      }
+    }
+  }
+
+  expect not player.press("").contains("…")
+}
+
+test "in a busy game, every mark shows, and hides nothing that matters" (seed: u32) {
+  set_time_limit(120s)
+  var player = Player.arriving(seed), rng = random.new(seed)
+  middle = column_of(player.app.game.eruption.surges[0].vent)
+  while player.app.game.outcome() is none {
+    for keys in ["bb", "hp", "h"] {
+      _ = player.press_at(middle + rng.between(-5, 5), rng.between(1, 13), keys)
+    }
+
+    check_screen(edit player)
+    _ = player.play_to(player.app.game.tick + rng.between(1, 900))
+  }
+}
+
+test "marks are drawn on their tiles, whether the map is stretched or scrolled" {
+  // The frame's size, and where the second character of the water at (22, 15) is in it.
+  (size, column, row) = each(((160, 44), 90, 32), ((30, 12), 15, 5))
+  var player = Player.new(size)
+  _ = player.press_at(22, 15, "v")
+  line = glyphs(player.frame())[row][column - 2..=column + 1].map(glyph => glyph.char)
+  expect line == ['[', '▀', '◇', ']']
+}
