@@ -29,11 +29,23 @@ data Spot { column: Int, row: Int, text: Text, style: Style }
 
 pub fn draw(edit frame: Frame, picture: Picture, game: Game, forecast: Forecast) {
   lines = frame.runs()
+  doomed = forecast.burning_homes(game) + forecast.cut_nozzles(game) + forecast.overrun_sites(game)
   for tile, arrival in forecast.arrivals(game) {
-    ticks = arrival else continue
-    mark = if ticks <= urgent_ticks { Mark.urgent } else { :later }
-    draw_mark(edit frame, picture, spots_at(lines, picture.place_of(tile)), mark)
+    mark = arrival.map(ticks => if ticks <= urgent_ticks { Mark.urgent } else { :later })
+    if doomed.has(tile) {
+      draw_doomed(edit frame, spots_at(lines, picture.place_of(tile)), mark)
+    } else if mark is some(shown) {
+      draw_mark(edit frame, picture, spots_at(lines, picture.place_of(tile)), shown)
+    }
   }
+}
+
+// What lava will destroy stands on black. A hose may be cut far from its nozzle, whose own tile
+// then has no mark.
+fn draw_doomed(edit frame: Frame, spots: [Spot], mark: Mark?) {
+  ink = rgb(mark?.pale_ink else 0xffffff)
+  style = Style { color: ink.color(), background: rgb(0).color(), bold: true }
+  for spot in spots { frame.put(spot.column, spot.row, spot.text, style) }
 }
 
 // A mark takes one of a tile's two characters. If it would hide something in either, that's drawn

@@ -21,10 +21,11 @@ fn Look.at(self, tile: Tile) -> List<(Glyph, Glyph)> {
   [column, column + 1].map(each => (@hidden[row][each], @shown[row][each]))
 }
 
-// An urgent mark is pink, and any other is violet.
+// An urgent mark is pink, and any other is violet. A nozzle that stands out with no mark is white.
 fn Look.mark_on(self, tile: Tile) -> Mark? {
   (_, glyph) = try @at(tile).first_where(((was, now)) => was.style.color != now.style.color)
   ink = shade_of(glyph.style.color)
+  if ink.brightness() == 255 { return none }
   expect min(ink.red, ink.blue) > ink.green + 40
   is_pink = ink.red > ink.blue
   expect glyph.char != if is_pink { '◇' } else { '◆' }
@@ -33,6 +34,16 @@ fn Look.mark_on(self, tile: Tile) -> Mark? {
 
 fn Look.marks(self) -> List<Mark> {
   List.filled_by(tile_count, tile => @mark_on(tile)).filter_map(mark => mark)
+}
+
+// The tiles that the forecast has put on black.
+fn Look.standing_out(self) -> List<Tile> {
+  List
+    .filled_by(tile_count, tile => Tile(tile))
+    .filter(
+      tile => @at(tile)
+        .any(((was, now)) => was != now and shade_of(now.style.background).brightness() == 0)
+    )
 }
 
 test "nothing is marked until v is pressed, and another v takes the marks away" {
@@ -88,6 +99,40 @@ test "a tile with molten lava on it has no mark" {
   }
 }
 
+test "the homes that will burn stand out, and no others" {
+  var player = Player.arriving(1)
+  expect look(edit player).standing_out() == [tile_at(21, 9), tile_at(21, 10)]
+  _ = player.press_at(23, 9, "hp")
+  expect look(edit player).standing_out().has(tile_at(21, 10))
+}
+
+test "a nozzle stands out until a pump will save its hose" {
+  var player = Player.arriving(1)
+  _ = player.press_at(20, 9, "h")
+  expect look(edit player).standing_out() == [tile_at(20, 9), tile_at(21, 9), tile_at(21, 10)]
+  _ = player.press("p")
+  expect not look(edit player).standing_out().has(tile_at(20, 9))
+  _ = player.press_at(20, 8, "hp")
+  expect look(edit player).standing_out().is_empty()
+}
+
+test "a barrier site stands out only if lava will get there before it's built" {
+  var player = Player.arriving(1)
+  (west, east) = (tile_at(21, 8), tile_at(22, 8))
+  _ = (player.press_at(21, 8, "b"), player.press_at(22, 8, "b"))
+  late = look(edit player).standing_out()
+  expect late.has(east) and not late.has(west)
+
+  _ = (player.press_at(21, 8, "x"), player.press_at(22, 8, "xb"), player.press_at(21, 8, "b"))
+  seen = look(edit player)
+  expect not seen.standing_out().has(east) and not seen.standing_out().has(west)
+  expect seen.mark_on(east) == :later
+
+  // The first of its orders is built in time, and a second won't be.
+  _ = player.press_at(22, 8, "b")
+  expect look(edit player).standing_out().has(east)
+}
+
 test "there are no marks after a game" {
   var player = Player.arriving(4)
   _ = (player.finish(), player.press("\x1b"))
@@ -109,7 +154,10 @@ fn keeps_ground(was: Glyph, now: Glyph) -> Bool {
 // Every tile that lava will reach is marked, and no other. Nothing is hidden or cut short.
 fn check_screen(edit player: Player) {
   seen = look(edit player)
-  for tile, arrival in player.app.forecast.arrivals(player.app.game) {
+  (game, forecast) = (player.app.game, player.app.forecast)
+  doomed = forecast.burning_homes(game) + forecast.cut_nozzles(game) + forecast.overrun_sites(game)
+  expect Set.of(seen.standing_out()) == Set.of(doomed)
+  for tile, arrival in forecast.arrivals(game) {
     expect seen.mark_on(tile)
       == arrival.map(ticks => if ticks <= 100 { Mark.urgent } else { :later })
     for (was, now) in seen.at(tile) {
