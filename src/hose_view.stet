@@ -42,11 +42,17 @@ pub fn draw_hoses(edit frame: Frame, picture: Picture, game: Game) {
   }
 }
 
-// The part that's still to be laid is dotted.
+// The part that's still to be laid is dashed, unlike the dots of a jet's reach.
 fn draw_line(edit frame: Frame, picture: Picture, hose: Hose) {
   ink = if hose.is_spraying() { wet } else { dry }
-  for place in places_along(picture, hose.path[hose.laid - 1..]) {
-    picture.write(edit frame, place, "·", ink)
+  planned = places_along(picture, hose.path[hose.laid - 1..])
+  for at in 0..planned.size - 1 {
+    picture.write(
+      edit frame,
+      planned[at],
+      if planned[at].0 == planned[at + 1].0 { "╎" } else { "╌" },
+      ink,
+    )
   }
 
   places = places_along(picture, hose.path[..hose.laid])

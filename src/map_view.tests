@@ -105,6 +105,21 @@ test "a hose that isn't spraying shows its reach while the cursor is on its nozz
   expect not player.press("W").contains("·")
 }
 
+test "hose that's still to be laid is dashed, right through the dots of its reach" {
+  var player = plain()
+  _ = player.press("Sh")
+  ordered = player.frame()
+  expect places_of(ordered, "╎") == [(40, 13), (40, 14), (40, 15)]
+  expect places_of(ordered, "·").has((42, 13))
+  expect places_of(frame_at(edit player, 10), "╎") == [(40, 13), (40, 14)]
+  expect places_of(frame_at(edit player, 20), "╎").is_empty()
+}
+
+test "the dashes run across the map where the hose will" {
+  var player = Player.arriving(1)
+  expect player.press_at(30, 7, "h").contains("[H○]╌")
+}
+
 test "spray turns to steam where it meets lava" {
   var player = plain()
   _ = player.press("DDshp")
