@@ -26,6 +26,8 @@ pub type App {
 }
   // **A game stays paused until the player starts its clock.**
   claim @is_paused or @has_started
+  // **The forecast is always up to date.**
+  claim @forecast.is_of(@game)
 
 pub fn App.new(seed: u32) -> App { App.on(seed, Game.new(seed)) }
 

@@ -23,22 +23,73 @@ pub type Forecast {
   announced: Surge?,
 }
 
+// Whether this is what the game will do if it's left alone, for as far ahead as can be seen.
+pub spec fn Forecast.is_of(self, game: Game) -> Bool {
+  any future: Future { @is_borne_out(game, future) }
+}
+
+// A game as it is now, and after each tick of its forecast.
+spec data Future { games: List<Game> }
+
+spec fn Forecast.is_borne_out(self, game: Game, future: Future) -> Bool {
+  games = future.games
+  @announced == announced_surge(game)
+    and is_played_out(games, @ticks, @announced)
+    and games[0] == game
+    and not can_see_past(games[@ticks.size], @announced)
+    and @verdict == verdict_of(games[@ticks.size])
+}
+
+spec fn is_played_out(games: [Game], ticks: [List<Event>], announced: Surge?) -> Bool {
+  games.size == ticks.size + 1 and every at in 0..ticks.size {
+    can_see_past(games[at], announced)
+      and games[at + 1] == a_tick_later(games[at])
+      and ticks[at] == events_between(games[at], games[at + 1])
+  }
+}
+
 pub fn Forecast.of(game: Game) -> Forecast {
+  claim result.is_of(game)
+
   announced = announced_surge(game)
   var ticks = List<List<Event>>(), now = game
+  spec var games: List<Game> = [game]
   while can_see_past(now, announced) {
+    invariant is_played_out(games, ticks, announced)
+      and games[0] == game
+      and games[ticks.size] == now
+
     next = a_tick_later(now)
     ticks.push(events_between(now, next))
+    spec games = games + [next]
     now = next
   }
 
-  Forecast { ticks, verdict: verdict_of(now), announced }
+  forecast = Forecast { ticks, verdict: verdict_of(now), announced }
+  prove forecast.is_borne_out(game, Future { games })
+  forecast
 }
 
 // Keeps up with a game that has just run a tick. What was foreseen still holds, so there's only
 // more to work out when a surge is announced or ends.
 pub fn Forecast.follow(edit self, game: Game) {
-  if announced_surge(game) == @announced { @ticks.remove(0) } else { self = Forecast.of(game) }
+  claim every before: Game {
+    if (old self).is_of(before) and before.outcome() is none and game == a_tick_later(before) {
+      @is_of(game)
+    }
+  }
+
+  if announced_surge(game) != @announced {
+    self = Forecast.of(game)
+    return
+  }
+
+  @ticks.remove(0)
+  prove every before: Game, future: Future {
+    if (old self).is_borne_out(before, future) and game == a_tick_later(before) {
+      @is_borne_out(game, Future { games: future.games[1..] })
+    }
+  }
 }
 
 // The surge whose tremors have begun, until it ends.
@@ -99,6 +150,8 @@ pub fn Forecast.ticks_until(self, event: Event) -> Size? {
 
 // For each tile that has no molten lava now, the ticks until lava gets there, if it will.
 pub fn Forecast.arrivals(self, game: Game) -> List<Size?> {
+  claim result.size == tile_count
+
   var arrivals = List<Size?>.filled(tile_count, none)
   for at, events in @ticks {
     for event in events {
