@@ -106,6 +106,13 @@ fn can_see_past(game: Game, announced: Surge?) -> Bool {
   game.outcome() is none
 }
 
+// **No surge erupts in a forecast before its tremors have begun.**
+pub proof fn surprises_are_left_out(game: Game, later: Game, surge: Surge) {
+  require can_see_past(later, announced_surge(game)) and later.phase() == :erupting(surge)
+
+  claim game.phase() == :tremors(surge) or game.phase() == :erupting(surge)
+}
+
 fn a_tick_later(game: Game) -> Game {
   var next = game
   _ = next.advance()
@@ -116,9 +123,26 @@ fn verdict_of(game: Game) -> Verdict? {
   Verdict { outcome: try game.outcome(), score: game.score() }
 }
 
+// Whether the events tell of just those tiles, below `end`, that were free of lava and have had
+// some.
+spec fn has_arrivals(events: [Event], before: Game, after: Game, end: Int) -> Bool {
+  every tile: Tile {
+    (was, now) = (before.land.cells[tile], after.land.cells[tile])
+    events.has(:lava_arrives(tile))
+      == (tile < end and was.lava == 0 and (now.lava > 0 or now.rock > was.rock))
+  }
+}
+
 fn events_between(before: Game, after: Game) -> List<Event> {
+  // **No lava comes unforeseen,** even if it's rock by the end of the tick, and none is made up.
+  claim has_arrivals(result, before, after, tile_count)
+  claim result.has(:channel_closes)
+    == (before.passage is :open(_) and after.passage is :blocked | :sealed)
+
   var events = List<Event>()
   for tile in 0..tile_count {
+    invariant has_arrivals(events, before, after, tile)
+
     was = before.land.cells[tile]
     now = after.land.cells[tile]
     if was.lava == 0 and (now.lava > 0 or now.rock > was.rock) {
@@ -128,10 +152,14 @@ fn events_between(before: Game, after: Game) -> List<Event> {
   }
 
   for at, home in before.homes {
+    invariant has_arrivals(events, before, after, tile_count)
+
     if home.is_standing and not after.homes[at].is_standing { events.push(:home_burns(home.tile)) }
   }
 
   for hose in before.hoses.lines {
+    invariant has_arrivals(events, before, after, tile_count)
+
     is_whole = after.hoses.lines.any(kept => kept.path == hose.path)
     if not is_whole { events.push(:hose_cut(hose.nozzle())) }
   }
@@ -143,8 +171,21 @@ fn events_between(before: Game, after: Game) -> List<Event> {
 // How many ticks it looks ahead.
 pub fn Forecast.span(self) -> Size { @ticks.size }
 
+// Whether the event first happens after this many ticks.
+spec fn is_first(ticks: [List<Event>], event: Event, count: Int) -> Bool {
+  1 <= count <= ticks.size
+    and ticks[count - 1].has(event)
+    and every at in 0..count - 1 { not ticks[at].has(event) }
+}
+
 // Returns none unless this will happen.
 pub fn Forecast.ticks_until(self, event: Event) -> Size? {
+  claim if result is some(ticks) {
+    is_first(@ticks, event, ticks)
+  } else {
+    every events in @ticks { not events.has(event) }
+  }
+
   1 + try @ticks.find_where(events => events.has(event))
 }
 
