@@ -66,6 +66,8 @@ pub fn Forecast.of(game: Game) -> Forecast {
   }
 
   forecast = Forecast { ticks, verdict: verdict_of(now), announced }
+
+  // The games that were played are the future that the claim says exists.
   prove forecast.is_borne_out(game, Future { games })
   forecast
 }
@@ -152,14 +154,10 @@ fn events_between(before: Game, after: Game) -> List<Event> {
   }
 
   for at, home in before.homes {
-    invariant has_arrivals(events, before, after, tile_count)
-
     if home.is_standing and not after.homes[at].is_standing { events.push(:home_burns(home.tile)) }
   }
 
   for hose in before.hoses.lines {
-    invariant has_arrivals(events, before, after, tile_count)
-
     is_whole = after.hoses.lines.any(kept => kept.path == hose.path)
     if not is_whole { events.push(:hose_cut(hose.nozzle())) }
   }

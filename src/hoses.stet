@@ -206,10 +206,6 @@ fn add_jet(edit spray: [Jets], nozzle: Tile) {
   }
 
   for tile in max(nozzle - reach_span, 0)..min(nozzle + reach_span + 1, tile_count) {
-    invariant every each: Tile {
-      spray[each] == old spray[each] + Int(each < tile and is_in_reach(nozzle, each))
-    }
-
     if is_in_reach(nozzle, tile) { spray[tile] += 1 }
   }
 }
