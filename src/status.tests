@@ -289,3 +289,28 @@ test "the line of keys and the briefing give v, with nothing cut short" {
   expect briefing.contains("v             show or hide the forecast: lava ◆ within 10s, ◇ later")
   expect briefing.contains("Press Enter to go back") and not briefing.contains("…")
 }
+
+test "the longest description fits beside the longest summary" {
+  // Two surges fill a pit under the cursor, far from the town and the sea.
+  pit = tile_at(20, 6)
+  coast = Coast {
+    heights: List.filled_by(tile_count, tile => if channel.has(tile) {
+      -meter
+    } else if tile == pit {
+      10 * meter
+    } else {
+      90 * meter
+    }),
+    docks: [channel[0]],
+    homes: List.filled_by(36, step => tile_at(step, 0)),
+    vents: [pit],
+  }
+
+  var player = Player.on(coast, [
+    Surge { number: 1, vent: pit, start: 0, end: 1, rate: 12 * meter },
+    Surge { number: 2, vent: pit, start: 1000, end: 1300, rate: 200 },
+  ])
+  _ = player.play_to(880)
+  line = player.press("v").lines()[21]
+  expect line == " Height 22.0 m, new rock 12.0 m, lava in 13s   In 103s: harbor held, score 4600"
+}

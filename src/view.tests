@@ -115,6 +115,13 @@ test "the game runs in real time, or four times as fast, until it's paused" {
   expect player.app.game.tick == 60
 }
 
+test "the clock keeps its pace with the forecast shown, across the start of new tremors" {
+  (keys, beats) = each(("v ", 16), ("vf ", 4))
+  var player = Player.arriving(1)
+  _ = (player.play_to(394), player.press(keys))
+  expect player.wait(beats).contains("Next 57s") and player.app.game.tick == 410
+}
+
 test "barriers can be ordered in a pause, and are built once time runs" {
   var player = Player.new()
   expect player.press(" WAbsbbsbx").contains("To build 3")

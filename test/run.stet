@@ -32,7 +32,9 @@ fn main() {
   wait_for(terminal, edit screen, "Press Enter")
   terminal.add("\r".bytes)
   wait_for(terminal, edit screen, "Give your orders")
-  terminal.add(" ".bytes)
+  terminal.add("v".bytes)
+  wait_for(terminal, edit screen, "◆")
+  terminal.add("v ".bytes)
   wait_for(terminal, edit screen, "Surge 1 of 6 in 4s")
   terminal.add("WWd".bytes)
   wait_for(terminal, edit screen, "[▀▀]")
