@@ -104,6 +104,8 @@ fn announced_surge(game: Game) -> Surge? {
 
 // A forecast stops at the verdict, and just before any other surge erupts.
 fn can_see_past(game: Game, announced: Surge?) -> Bool {
+  claim if result { game.outcome() is none }
+
   if game.phase() is :erupting(surge) and announced != some(surge) { return false }
   game.outcome() is none
 }
@@ -115,6 +117,15 @@ pub proof fn surprises_are_left_out(game: Game, later: Game, surge: Surge) {
   claim game.phase() == :tremors(surge) or game.phase() == :erupting(surge)
 }
 
+// **Nothing else stops a forecast** short of the verdict.
+pub proof fn only_a_surprise_stops_it(game: Game, later: Game) {
+  require later.outcome() is none and not can_see_past(later, announced_surge(game))
+
+  claim later.phase() is :erupting(surge)
+    and game.phase() != :tremors(surge)
+    and game.phase() != :erupting(surge)
+}
+
 fn a_tick_later(game: Game) -> Game {
   var next = game
   _ = next.advance()
@@ -122,6 +133,9 @@ fn a_tick_later(game: Game) -> Game {
 }
 
 fn verdict_of(game: Game) -> Verdict? {
+  claim result?.outcome == game.outcome()
+  claim if result is some(verdict) { verdict.score == game.score() }
+
   Verdict { outcome: try game.outcome(), score: game.score() }
 }
 
