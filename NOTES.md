@@ -1,7 +1,7 @@
 # Notes
 
 ## Open questions about the spec
-None.
+- Should the bulldozer be able to dig out rock? The ticket for leveling says that a leveled tile is back at the height that it had when the game began, as plain ground. Where lava has hardened on the tile, that would break rules 2 and 3, so those win. Leveling takes off only the barrier that stands on top of the rock, and the tile is then drawn and described as rock. A barrier that lava has hardened over can't be leveled, since the rock on it would sink. `x` there says "There's no hose or order there."
 
 ## Rules that must always hold
 1. Lava only runs downhill, and favors no direction. It piles up behind a barrier until it's higher than the barrier or finds a way around.
@@ -15,6 +15,8 @@ None.
 9. If I give no more orders, all that the forecast says comes true when it says, and it has left nothing out.
 10. The forecast never gives away where a surge will come from before its tremors begin.
 11. Looking changes nothing. The same orders at the same moments give the same game, whether the forecast is shown or not.
+12. Leveling changes the ground of no tile but the one that I chose, and only when the bulldozer finishes it.
+13. A game in which I order no leveling plays exactly as it did before there was leveling.
 
 ## Other rules that a player would notice
 - Lava, boats and hoses pass only between tiles that share a side, so a diagonal line is a full wall.
@@ -25,7 +27,9 @@ None.
 - Lava can't leave the map, and ponds against its edges.
 - Any depth of lava burns a home or a hose.
 - Barriers and nozzles need dry ground with no molten lava. A barrier can't go on a standing home or a vent.
-- Barrier orders on a tile that lava reaches are dropped. A barrier that's been built can't be removed, and one that lava has hardened over can be built on again.
+- Orders to raise or level a tile that lava reaches are dropped, with the same news. A barrier that lava has hardened over can be built on again.
+- Leveling goes to the end of the bulldozer's queue, and counts as one in "To build". The barrier stands whole until it's done, and canceling loses the work so far. Until then, `b` there says "That barrier is coming down." Afterward, the tile can take 9 m again.
+- `x` on molten lava says "No crew can work on molten lava." only where I've built a barrier and not leveled it. On other lava it says "There's no hose or order there."
 - One crew lays the hoses in turn, at two tiles a second. Moving a pump takes no time, and jets that overlap add up.
 - Lava cuts a hose back to the last tile before it where no other hose ends, and the hose sprays on from there. It's lost if there's no such tile on land, or if its intake is buried. Lost hose and its pump go back to the store.
 - The news of a lost hose is "A hose is lost.", with "Its pump is free." only if it had one. When several things go wrong in one tick, a freed pump is the news.
