@@ -282,3 +282,39 @@ test "the rules hold through a whole game of random orders" (seed: u32) {
 
   expect (game.outcome() == :held) == sea_reaches_a_dock(game)
 }
+
+// Plays a game of random orders, none of which is for leveling, and sums up how it went.
+fn fingerprint(seed: u32) -> Int {
+  var game = Game.new(seed), rng = random.new(seed), facts = List<Int>()
+  while game.outcome() is none {
+    tile = game.beside_valley(rng.between(-4, 4), rng.between(5, 11))
+    for _ in 0..3 {
+      order = Order.all[rng.below(4)]
+      is_ordered =
+        game.bulldozer.sites.has(tile) or game.hoses.lines.any(hose => hose.path.has(tile))
+      if order == :take_back and not is_ordered and game.land.cells[tile].earth > 0 { continue }
+      game.give(order, tile) catch refusal { facts.push(refusal.message.size) }
+    }
+
+    for _ in 0..40 {
+      facts.extend(game.advance().map(setback => setback.message.size))
+    }
+
+    facts.extend(game.bulldozer.sites.map(site => Int(site)))
+    facts.extend([game.tick, game.score(), game.hoses.free_length(), game.hoses.free_pumps()])
+    for cell in game.land.cells {
+      facts.extend([cell.earth, cell.barrier, cell.rock, cell.lava, cell.heat])
+    }
+  }
+
+  var hash = 0
+  for fact in facts { hash = (hash * 31 + fact) % 1_000_000_007 }
+  hash
+}
+
+// These were recorded before there was any leveling.
+test "a game with no leveling plays exactly as it always has" {
+  (seed, recorded) =
+    each<(u32, Int)>((1, 179_905_352), (2, 575_885_336), (15, 524_981_052), (25, 432_947_361))
+  expect fingerprint(seed) == recorded
+}
