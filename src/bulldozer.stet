@@ -1,64 +1,93 @@
-// The town's one bulldozer, which raises barriers in the order that they were asked for.
+// The town's one bulldozer, which raises and levels barriers in the order that it was asked to.
 import ./cell { Cell, meter }
 import ./grid { Tile }
 import ./land { Land }
 import ./orders { Refusal, Setback }
 
-// Each order raises one tile by this much.
+// Each order to raise a tile adds this much.
 const lift = 3 * meter
 const max_barrier = 3 * lift
-const ticks_per_lift = 60
+const ticks_per_job = 60
 
-// `progress` is how many ticks it has spent on the first of its sites.
-pub type Bulldozer { pub readonly sites: List<Tile> = [], progress: Size = 0 }
+pub type Task = raise | level
+
+pub data Job { task: Task, site: Tile }
+
+// `progress` is how many ticks it has spent on the first of its jobs.
+pub type Bulldozer { pub readonly jobs: List<Job> = [], progress: Size = 0 }
 
 pub fn Bulldozer.new() -> Bulldozer { Bulldozer {} }
 
-pub fn Bulldozer.order(edit self, land: Land, tile: Tile) {
+// The site of each job, in turn.
+pub fn Bulldozer.sites(self) -> List<Tile> { @jobs.map(job => job.site) }
+
+pub fn Bulldozer.order_lift(edit self, land: Land, tile: Tile) {
   cell = land.cells[tile]
   if cell.is_open_water() { fail Refusal.in_water }
   if cell.lava > 0 { fail Refusal.on_lava }
+  if @jobs.has(Job { task: :level, site: tile }) { fail Refusal.coming_down }
 
-  planned = cell.barrier + lift * @sites.count(site => site == tile)
+  planned = cell.barrier + lift * @jobs.count(job => job.site == tile)
   if planned + lift > max_barrier { fail Refusal.high_enough }
-  @sites.push(tile)
+  @jobs.push(Job { task: :raise, site: tile })
+}
+
+// A barrier that lava has hardened over can't be leveled, since rock stays where it is.
+pub fn Bulldozer.order_leveling(edit self, land: Land, tile: Tile) {
+  cell = land.cells[tile]
+  if cell.earth > 0 and cell.lava > 0 { fail Refusal.on_lava }
+  if cell.barrier == 0 { fail Refusal.nothing_there }
+  @jobs.push(Job { task: :level, site: tile })
 }
 
 // Takes back all of the orders for this tile.
 pub fn Bulldozer.cancel(edit self, tile: Tile) {
-  if @sites.first() == some(tile) { @progress = 0 }
-  @sites.retain(site => site != tile)
+  if @jobs.first()?.site == some(tile) { @progress = 0 }
+  @jobs.retain(job => job.site != tile)
 }
 
-// Each tile is as it was, unless it's a site with no lava on it, which may have gone up by a lift.
-pub spec fn has_built(before: Land, after: Land, sites: [Tile]) -> Bool {
+// The job that's next in line, if it has had all but one tick of its time.
+pub spec fn Bulldozer.due_job(self) -> Job? {
+  if @progress + 1 >= ticks_per_job { @jobs.first() } else { none }
+}
+
+// Each tile is as it was, except that the job that was due is done if there's no lava on its site.
+pub spec fn has_built(before: Land, after: Land, due: Job?) -> Bool {
   after.erupted == before.erupted and every tile: Tile {
     (was, now) = (before.cells[tile], after.cells[tile])
-    now == was
-      or (sites.has(tile)
-        and was.lava == 0
-        and now.earth == was.earth + lift
-        and now.barrier == was.barrier + lift
-        and now == Cell { ..was, earth: now.earth, barrier: now.barrier })
+    if due is some(job) and job.site == tile and was.lava == 0 {
+      is_done(job.task, was, now)
+    } else {
+      now == was
+    }
   }
+}
+
+// The barrier has gone up by a lift, or is gone, and nothing else on the tile has changed.
+spec fn is_done(task: Task, was: Cell, now: Cell) -> Bool {
+  now.barrier == (if task == :raise { was.barrier + lift } else { 0 })
+    and now.earth - was.earth == now.barrier - was.barrier
+    and now == Cell { ..was, earth: now.earth, barrier: now.barrier }
 }
 
 // Works for a tick, after giving up any sites that lava has reached.
 pub fn Bulldozer.work(edit self, edit land: Land, edit setbacks: List<Setback>) {
-  claim has_built(old land, land, old @sites)
+  claim has_built(old land, land, (old self).due_job())
 
-  overrun = @sites.filter(each => land.cells[each].lava > 0)
-  for at, site in overrun {
-    invariant every each in @sites { (old @sites).has(each) and not overrun[..at].has(each) }
-
-    @cancel(site)
+  overrun = @jobs.filter(each => land.cells[each.site].lava > 0)
+  for job in overrun {
+    @cancel(job.site)
     setbacks.push(:site_overrun)
   }
 
-  site = @sites.first() else return
+  job = @jobs.first() else return
   @progress += 1
-  if @progress < ticks_per_lift { return }
-  land.pile_earth(site, lift)
-  @sites.remove(0)
+  if @progress < ticks_per_job { return }
+  match job.task {
+    :raise => land.pile_earth(job.site, lift)
+    :level => land.level(job.site)
+  }
+
+  @jobs.remove(0)
   @progress = 0
 }

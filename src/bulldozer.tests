@@ -12,65 +12,136 @@ fn Bulldozer.work_for(edit self, edit land: Land, ticks: Int) -> List<Setback> {
   setbacks
 }
 
+fn Land.harden(edit self) {
+  while @has_molten_lava() { @cool(List.filled(tile_count, u8(0))) }
+}
+
 test "barriers go up one at a time, in order" {
   var land = field(), bulldozer = Bulldozer.new()
-  for tile in [9, 5] { bulldozer.order(land, tile) }
-  _ = bulldozer.work_for(edit land, ticks_per_lift - 1)
+  for tile in [9, 5] { bulldozer.order_lift(land, tile) }
+  _ = bulldozer.work_for(edit land, ticks_per_job - 1)
   expect land == field()
   _ = bulldozer.work_for(edit land, 1)
   expect land.cells[9].earth == 3000 and land.cells[5].earth == 0
-  _ = bulldozer.work_for(edit land, ticks_per_lift)
-  expect land.cells[5].earth == 3000 and bulldozer.sites.is_empty()
+  _ = bulldozer.work_for(edit land, ticks_per_job)
+  expect land.cells[5].earth == 3000 and bulldozer.jobs.is_empty()
 }
 
 test "a barrier takes three lifts at most, whether they're built or only ordered" {
   var land = field(), bulldozer = Bulldozer.new()
-  for _ in 0..3 { bulldozer.order(land, 5) }
-  _ = bulldozer.work_for(edit land, each(0..=3) * ticks_per_lift)
-  expect bulldozer.order(land, 5) fails :high_enough
+  for _ in 0..3 { bulldozer.order_lift(land, 5) }
+  _ = bulldozer.work_for(edit land, each(0..=3) * ticks_per_job)
+  expect bulldozer.order_lift(land, 5) fails :high_enough
 }
 
 test "it won't work in water or on lava" {
   var land = field(), bulldozer = Bulldozer.new()
   land.erupt(5, 1)
-  expect bulldozer.order(land, 0) fails :in_water
-  expect bulldozer.order(land, 5) fails :on_lava
-  expect bulldozer.sites.is_empty()
+  expect bulldozer.order_lift(land, 0) fails :in_water
+  expect bulldozer.order_lift(land, 5) fails :on_lava
+  expect bulldozer.jobs.is_empty()
 }
 
 test "a site that lava reaches is given up, and the work on it doesn't carry over" {
   var land = field(), bulldozer = Bulldozer.new()
-  for tile in [5, 6] { bulldozer.order(land, tile) }
-  _ = bulldozer.work_for(edit land, ticks_per_lift - 1)
+  for tile in [5, 6] { bulldozer.order_lift(land, tile) }
+  _ = bulldozer.work_for(edit land, ticks_per_job - 1)
   land.erupt(5, 1)
-  expect bulldozer.work_for(edit land, ticks_per_lift - 1) == [:site_overrun]
-  expect bulldozer.sites == [6] and land.cells.all(cell => cell.earth == 0)
+  expect bulldozer.work_for(edit land, ticks_per_job - 1) == [:site_overrun]
+  expect bulldozer.sites() == [6] and land.cells.all(cell => cell.earth == 0)
 }
 
 test "a barrier that lava has buried can be built on again" {
   var land = field(), bulldozer = Bulldozer.new()
   land.pile_earth(5, max_barrier)
   land.erupt(5, 4000)
-  while land.has_molten_lava() { land.cool(List.filled(tile_count, u8(0))) }
-  bulldozer.order(land, 5)
-  _ = bulldozer.work_for(edit land, ticks_per_lift)
+  land.harden()
+  bulldozer.order_lift(land, 5)
+  _ = bulldozer.work_for(edit land, ticks_per_job)
   expect land.cells[5].barrier == 3000 and land.cells[5].floor() == 16_000
 }
 
 test "an order takes 6 seconds, and canceling a later one doesn't set it back" {
   var land = field(), bulldozer = Bulldozer.new()
-  for tile in [5, 6] { bulldozer.order(land, tile) }
+  for tile in [5, 6] { bulldozer.order_lift(land, tile) }
   _ = bulldozer.work_for(edit land, 6 * ticks_per_second - 1)
   bulldozer.cancel(6)
   expect land == field()
   _ = bulldozer.work_for(edit land, 1)
-  expect land.cells[5].earth == 3000 and bulldozer.sites.is_empty()
+  expect land.cells[5].earth == 3000 and bulldozer.jobs.is_empty()
 }
 
 test "it can build on new land that lava has made in the sea" {
   var land = field(), bulldozer = Bulldozer.new()
   land.erupt(0, 1)
-  while land.has_molten_lava() { land.cool(List.filled(tile_count, u8(0))) }
-  bulldozer.order(land, 0)
-  expect bulldozer.sites == [0]
+  land.harden()
+  bulldozer.order_lift(land, 0)
+  expect bulldozer.sites() == [0]
+}
+
+test "leveling takes 6 seconds, however high the barrier is, and it stands whole until then" {
+  var land = field(), bulldozer = Bulldozer.new()
+  land.pile_earth(5, each(1..=3) * lift)
+  built = land
+  bulldozer.order_leveling(land, 5)
+  _ = bulldozer.work_for(edit land, 6 * ticks_per_second - 1)
+  expect land == built
+  _ = bulldozer.work_for(edit land, 1)
+  expect land == field() and bulldozer.jobs.is_empty()
+}
+
+test "a barrier that's coming down can't be raised, even while that waits its turn" {
+  var land = field(), bulldozer = Bulldozer.new()
+  land.pile_earth(5, each(1..=3) * lift)
+  bulldozer.order_lift(land, 6)
+  bulldozer.order_leveling(land, 5)
+  expect bulldozer.order_lift(land, 5) fails :coming_down
+  bulldozer.order_lift(land, 6)
+  expect bulldozer.sites() == [6, 5, 6]
+}
+
+test "lava that comes in the last tick stops a leveling, and the work on it doesn't carry over" {
+  var land = field(), bulldozer = Bulldozer.new()
+  for tile in [5, 6] {
+    land.pile_earth(tile, lift)
+    bulldozer.order_leveling(land, tile)
+  }
+
+  _ = bulldozer.work_for(edit land, ticks_per_job - 1)
+  land.erupt(5, 1)
+  overrun = land
+  expect bulldozer.work_for(edit land, ticks_per_job - 1) == [:site_overrun]
+  expect bulldozer.sites() == [6] and land == overrun
+  expect bulldozer.order_leveling(land, 5) fails :on_lava
+}
+
+test "there's nothing to level on bare ground, water, lava or rock" {
+  var land = field(), bulldozer = Bulldozer.new()
+  land.erupt(5, 4000)
+  land.harden()
+  land.erupt(6, 4000)
+  expect bulldozer.order_leveling(land, each(0, 5, 6, 7)) fails :nothing_there
+}
+
+test "a barrier that lava has buried can't be leveled" {
+  var land = field(), bulldozer = Bulldozer.new()
+  land.pile_earth(5, lift)
+  land.erupt(5, 1)
+  land.harden()
+  expect bulldozer.order_leveling(land, 5) fails :nothing_there
+  land.erupt(5, 1)
+  expect bulldozer.order_leveling(land, 5) fails :on_lava
+}
+
+test "leveling leaves rock where it is, on land, in the sea or over an older barrier" {
+  (tile, buried) = each<(Tile, Size)>((5, 0), (0, 0), (5, max_barrier))
+  var land = field(), bulldozer = Bulldozer.new()
+  land.pile_earth(tile, buried)
+  land.erupt(tile, 4000)
+  land.harden()
+  hardened = land
+  land.pile_earth(tile, 2 * lift)
+  bulldozer.order_leveling(land, tile)
+  _ = bulldozer.work_for(edit land, ticks_per_job)
+  expect land == hardened
 }

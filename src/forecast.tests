@@ -39,10 +39,10 @@ fn witness(start: Game) -> Witnessed {
     .map(hose => hose.nozzle())
 
   // An order that's no longer waiting has either put 3 m of earth on its site, or been dropped.
-  seen.sites = start.bulldozer.sites.filter(site => {
+  seen.sites = start.bulldozer.sites().filter(site => {
     built = (game.land.cells[site].earth - start.land.cells[site].earth) / 3000
-    waiting = game.bulldozer.sites.count(each => each == site)
-    built + waiting < start.bulldozer.sites.count(each => each == site)
+    waiting = game.bulldozer.sites().count(each => each == site)
+    built + waiting < start.bulldozer.sites().count(each => each == site)
   })
 
   if game.outcome() is some(outcome) { seen.verdict = Verdict { outcome, score: game.score() } }

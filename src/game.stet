@@ -130,11 +130,11 @@ pub fn Game.give(edit self, order: Order, tile: Tile) {
     :barrier => {
       if @homes.has(Home { tile, is_standing: true }) { fail Refusal.on_home }
       if @eruption.surges.any(surge => surge.vent == tile) { fail Refusal.on_vent }
-      @bulldozer.order(@land, tile)
+      @bulldozer.order_lift(@land, tile)
     }
     :hose => @hoses.lay(@land, tile)
     :pump => @hoses.switch_pump(tile)
-    :take_back if @bulldozer.sites.has(tile) => @bulldozer.cancel(tile)
+    :take_back if @bulldozer.sites().has(tile) => @bulldozer.cancel(tile)
     :take_back => @hoses.take_up(tile)
   }
 }
@@ -161,13 +161,13 @@ pub fn Game.advance(edit self) -> List<Setback> {
   }
 
   // **A tick applies the laws to every tile,** and does nothing else to the land. The vent erupts,
-  // the lava runs, the bulldozer builds, and the lava cools under the jets that reach it. A hose
+  // the lava runs, the bulldozer works, and the lava cools under the jets that reach it. A hose
   // that the lava hasn't reached stays at work.
   claim if (old self).outcome() is none {
     any fed: Land, run: Land, built: Land {
       is_fed(old @land, fed, (old self).phase())
         and has_flowed(fed.cells, run.cells)
-        and has_built(run, built, old @bulldozer.sites)
+        and has_built(run, built, (old @bulldozer).due_job())
         and are_spared(old @hoses.lines, @hoses.lines, built)
         and every tile: Tile {
           @land.cells[tile] == built.cells[tile].cooled(Jets(@hoses.jets_on(tile)))
@@ -202,7 +202,7 @@ pub fn Game.advance(edit self) -> List<Setback> {
   // These are the three stages of the land that the claim says exist.
   prove is_fed(old @land, fed, (old self).phase())
     and has_flowed(fed.cells, run.cells)
-    and has_built(run, built, old @bulldozer.sites)
+    and has_built(run, built, (old @bulldozer).due_job())
     and are_spared(old @hoses.lines, @hoses.lines, built)
 
   prove every tile: Tile {

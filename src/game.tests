@@ -83,7 +83,7 @@ test "a barrier can go where a home has burned" {
   game.run(1000)
   expect not game.homes[0].is_standing
   game.give(:barrier, 1)
-  expect game.bulldozer.sites == [1]
+  expect game.bulldozer.sites() == [1]
 }
 
 test "taking back cancels a tile's barrier orders first, and its hose next, but no barrier" {
@@ -91,7 +91,7 @@ test "taking back cancels a tile's barrier orders first, and its hose next, but 
   game.give(:barrier, 700)
   game.run(60)
   for order in [Order.hose, :barrier, :barrier, :take_back] { game.give(order, 700) }
-  expect game.bulldozer.sites.is_empty() and game.hoses.lines.size == 1
+  expect game.bulldozer.jobs.is_empty() and game.hoses.lines.size == 1
   game.give(:take_back, 700)
   expect game.hoses.lines.is_empty()
   expect game.give(:take_back, 700) fails :nothing_there
@@ -130,7 +130,7 @@ fn Game.defend(edit self) {
   weakest_first =
     wall.sorted_by(tile => (@land.cells[tile].earth, (grid.column_of(tile) - column).abs()))
   for tile in weakest_first {
-    if @bulldozer.sites.is_empty() {
+    if @bulldozer.jobs.is_empty() {
       @give(:barrier, tile) catch _ {}
     }
   }
@@ -291,7 +291,7 @@ fn fingerprint(seed: u32) -> Int {
     for _ in 0..3 {
       order = Order.all[rng.below(4)]
       is_ordered =
-        game.bulldozer.sites.has(tile) or game.hoses.lines.any(hose => hose.path.has(tile))
+        game.bulldozer.sites().has(tile) or game.hoses.lines.any(hose => hose.path.has(tile))
       if order == :take_back and not is_ordered and game.land.cells[tile].earth > 0 { continue }
       game.give(order, tile) catch refusal { facts.push(refusal.message.size) }
     }
@@ -300,7 +300,7 @@ fn fingerprint(seed: u32) -> Int {
       facts.extend(game.advance().map(setback => setback.message.size))
     }
 
-    facts.extend(game.bulldozer.sites.map(site => Int(site)))
+    facts.extend(game.bulldozer.sites().map(site => Int(site)))
     facts.extend([game.tick, game.score(), game.hoses.free_length(), game.hoses.free_pumps()])
     for cell in game.land.cells {
       facts.extend([cell.earth, cell.barrier, cell.rock, cell.lava, cell.heat])

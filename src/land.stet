@@ -8,10 +8,21 @@ pub type Cells = List<Cell> where it.size == tile_count
 pub type Land { pub readonly cells: Cells, pub readonly erupted: Int = 0 }
   // **No lava is lost.** All that has erupted is still molten or has become rock.
   claim @cells.sum(cell => cell.lava + cell.rock) == @erupted
-  // **Rock stays,** and so do barriers and the ground below them.
+  // **Rock stays,** and so does the ground below it.
   claim every method {
+    every tile in 0..tile_count { keeps_rock(old @cells[tile], @cells[tile]) }
+  }
+  // **Barriers stay** until they're leveled.
+  claim every method except [level] {
     every tile in 0..tile_count { keeps_ground(old @cells[tile], @cells[tile]) }
   }
+
+// No rock is gone, and neither is any of the earth that it lies on.
+pub spec fn keeps_rock(before: Cell, after: Cell) -> Bool {
+  after.bedrock == before.bedrock
+    and after.earth - after.barrier >= before.earth - before.barrier
+    and after.rock >= before.rock
+}
 
 spec fn keeps_ground(before: Cell, after: Cell) -> Bool {
   after.bedrock == before.bedrock and after.earth >= before.earth and after.rock >= before.rock
@@ -50,6 +61,14 @@ pub fn Land.erupt(edit self, vent: Tile, amount: Size) {
 pub fn Land.pile_earth(edit self, tile: Tile, height: Size) {
   @cells[tile].earth += height
   @cells[tile].barrier += height
+}
+
+// Takes away the barrier that stands on this tile. Earth that lava has hardened over stays, or the
+// rock on it would sink.
+pub fn Land.level(edit self, tile: Tile) {
+  edit cell = @cells[tile]
+  cell.earth -= cell.barrier
+  cell.barrier = 0
 }
 
 // Whether the ground of this tile is at least as high as the top of any lava next to it.

@@ -75,7 +75,7 @@ fn draw_fissure(edit frame: Frame, picture: Picture, game: Game) {
 
 // Each site shows how many lifts it's waiting for, and the bulldozer is at the first.
 fn draw_barrier_sites(edit frame: Frame, picture: Picture, game: Game) {
-  sites = game.bulldozer.sites
+  sites = game.bulldozer.sites()
   for site in sites {
     picture.mark(edit frame, site, "+{sites.count(each => each == site)}", survey_stake)
   }

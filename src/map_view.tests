@@ -78,7 +78,7 @@ test "the cursor, a barrier site and a hose are drawn on the tiles that the orde
   var player = plain()
   _ = player.press("bdbbSshp")
   frame = frame_at(edit player, 20)
-  expect player.app.game.bulldozer.sites == [tile_at(20, 6), tile_at(21, 6), tile_at(21, 6)]
+  expect player.app.game.bulldozer.sites() == [tile_at(20, 6), tile_at(21, 6), tile_at(21, 6)]
   expect places_of(frame, "▚1+2") == [(40, 7)]
   expect player.app.game.hoses.lines[0].nozzle() == tile_at(21, 12)
   expect places_of(frame, "[P●]") == [(41, 13)] and places_of(frame, "┃") == [(42, 14), (42, 15)]

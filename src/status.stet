@@ -93,7 +93,7 @@ pub fn crews(app: App) {
   ui.row(gap: 2, () => {
     ui.label(" Free pumps {game.hoses.free_pumps()}")
     ui.label("Hose {game.hoses.free_length()}")
-    ui.label("To build {game.bulldozer.sites.size}")
+    ui.label("To build {game.bulldozer.jobs.size}")
     if app.notice is some(notice) {
       ui.label(notice.text, style: caution, width: :fill)
     } else if not app.has_started {

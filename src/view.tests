@@ -148,7 +148,7 @@ test "nothing on the screen moves in a pause, with lava running and the crews at
   screen = player.frame().runs()
   game = player.app.game
   expect game.land.has_molten_lava() and game.hoses.spray().sum() > 0
-  expect not game.bulldozer.sites.is_empty()
+  expect not game.bulldozer.jobs.is_empty()
 
   _ = player.wait(10)
   expect player.app.game == game and player.frame().runs() == screen
