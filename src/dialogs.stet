@@ -20,7 +20,7 @@ const key_guide = [
   ("b", "order a 3 m barrier, up to three times on a tile"),
   ("h", "lay a hose from the nearest shore to here"),
   ("p", "put a pump on this hose, or free its pump"),
-  ("x", "take up this hose, or cancel this barrier order"),
+  ("x", "cancel orders, take up a hose, or level a barrier"),
   ("tab", "go to the next nozzle"),
   ("v", "show or hide the forecast: lava ◆ within 10s, ◇ later"),
   ("space", "pause, and go on giving orders"),

@@ -135,7 +135,8 @@ pub fn Game.give(edit self, order: Order, tile: Tile) {
     :hose => @hoses.lay(@land, tile)
     :pump => @hoses.switch_pump(tile)
     :take_back if @bulldozer.sites().has(tile) => @bulldozer.cancel(tile)
-    :take_back => @hoses.take_up(tile)
+    :take_back if @hoses.lines.any(hose => hose.path.has(tile)) => @hoses.take_up(tile)
+    :take_back => @bulldozer.order_leveling(@land, tile)
   }
 }
 

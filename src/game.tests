@@ -86,16 +86,28 @@ test "a barrier can go where a home has burned" {
   expect game.bulldozer.sites() == [1]
 }
 
-test "taking back cancels a tile's barrier orders first, and its hose next, but no barrier" {
+test "taking back cancels a tile's barrier orders first, its hose next, and then levels its barrier" {
   var game = plain([])
   game.give(:barrier, 700)
   game.run(60)
   for order in [Order.hose, :barrier, :barrier, :take_back] { game.give(order, 700) }
   expect game.bulldozer.jobs.is_empty() and game.hoses.lines.size == 1
   game.give(:take_back, 700)
-  expect game.hoses.lines.is_empty()
-  expect game.give(:take_back, 700) fails :nothing_there
+  expect game.hoses.lines.is_empty() and game.bulldozer.jobs.is_empty()
+  game.give(:take_back, 700)
   expect game.land.cells[700].barrier == 3000
+  game.run(60)
+  expect game.land.cells[700].barrier == 0
+  expect game.give(:take_back, 700) fails :nothing_there
+}
+
+test "a hose that only crosses a barrier is taken up before that's leveled" {
+  var game = plain([])
+  game.give(:barrier, 700)
+  game.run(60)
+  game.give(:hose, 660)
+  game.give(:take_back, 700)
+  expect game.hoses.lines.is_empty() and game.bulldozer.jobs.is_empty()
 }
 
 test "a low barrier is overtopped, and a higher one saves the home behind it" {
