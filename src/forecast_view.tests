@@ -133,6 +133,21 @@ test "a barrier site stands out only if lava will get there before it's built" {
   expect look(edit player).standing_out().has(east)
 }
 
+test "a site to be leveled stands out only if lava will get there first" {
+  var late = Player.arriving(1)
+  _ = (late.press_at(22, 8, "b"), late.play_to(120))
+  expect not look(edit late).standing_out().has(tile_at(22, 8))
+  _ = late.press("x")
+  expect look(edit late).standing_out().has(tile_at(22, 8))
+  check_screen(edit late)
+
+  var timely = Player.arriving(25)
+  _ = (timely.press_at(20, 7, "bb"), timely.play_to(410), timely.press("x"))
+  seen = look(edit timely)
+  expect not seen.standing_out().has(tile_at(20, 7)) and seen.mark_on(tile_at(20, 7)) == :later
+  check_screen(edit timely)
+}
+
 test "there are no marks after a game" {
   var player = Player.arriving(4)
   _ = (player.finish(), player.press("\x1b"))

@@ -73,11 +73,17 @@ fn draw_fissure(edit frame: Frame, picture: Picture, game: Game) {
   }
 }
 
-// Each site shows how many lifts it's waiting for, and the bulldozer is at the first.
+// Each site shows how many lifts it's waiting for, or that it's coming down. The bulldozer is at
+// the first, and hides its left half.
 fn draw_barrier_sites(edit frame: Frame, picture: Picture, game: Game) {
   sites = game.bulldozer.sites()
-  for site in sites {
-    picture.mark(edit frame, site, "+{sites.count(each => each == site)}", survey_stake)
+  for job in game.bulldozer.jobs {
+    sign = match job.task {
+      :raise => "+{sites.count(each => each == job.site)}"
+      :level => "↓↓"
+    }
+
+    picture.mark(edit frame, job.site, sign, survey_stake)
   }
 
   if sites.first() is some(site) {

@@ -84,6 +84,22 @@ test "the cursor, a barrier site and a hose are drawn on the tiles that the orde
   expect places_of(frame, "[P●]") == [(41, 13)] and places_of(frame, "┃") == [(42, 14), (42, 15)]
 }
 
+test "a site to be leveled has arrows, both while it waits and under the bulldozer" {
+  var player = plain()
+  _ = (player.press("b"), player.play_to(60), player.press("ddbaaxW"))
+  expect places_of(player.frame(), "↓↓▀▀▚1") == [(40, 7)]
+  _ = player.play_to(120)
+  expect places_of(player.frame(), "▚↓") == [(40, 7)]
+  expect not player.play_to(180).contains("↓")
+}
+
+test "a leveled tile is drawn just as if nothing had been built there" {
+  var player = plain(), idle = plain()
+  _ = (player.press("b"), player.play_to(60), player.press("x"), player.play_to(120))
+  _ = idle.play_to(120)
+  expect player.frame().runs() == idle.frame().runs()
+}
+
 test "spray is drawn only while a hose sprays, and only within its reach" {
   var player = plain()
   _ = player.press("Sshp")
