@@ -227,7 +227,7 @@ pub fn Forecast.cut_nozzles(self, game: Game) -> List<Tile> {
   nozzles.filter(tile => @ticks_until(:hose_cut(tile)) is not none)
 }
 
-// The sites that lava will overrun before all of their orders are built, once for each order.
+// The sites that lava will overrun before all of their orders are done, once for each order.
 pub fn Forecast.overrun_sites(self, game: Game) -> List<Tile> {
   game.bulldozer.sites().filter(tile => @ticks_until(:site_overrun(tile)) is not none)
 }

@@ -38,11 +38,13 @@ fn witness(start: Game) -> Witnessed {
     .filter(hose => game.hoses.lines.all(kept => kept.path != hose.path))
     .map(hose => hose.nozzle())
 
-  // An order that's no longer waiting has either put 3 m of earth on its site, or been dropped.
+  // An order that's no longer waiting has put 3 m of earth on its site, taken the barrier off it or
+  // been dropped.
   seen.sites = start.bulldozer.sites().filter(site => {
-    built = (game.land.cells[site].earth - start.land.cells[site].earth) / 3000
+    added = game.land.cells[site].earth - start.land.cells[site].earth
+    done = if added < 0 { 1 } else { added / 3000 }
     waiting = game.bulldozer.sites().count(each => each == site)
-    built + waiting < start.bulldozer.sites().count(each => each == site)
+    done + waiting < start.bulldozer.sites().count(each => each == site)
   })
 
   if game.outcome() is some(outcome) { seen.verdict = Verdict { outcome, score: game.score() } }
@@ -68,6 +70,12 @@ fn meddle(edit game: Game, edit rng: random.Rng) {
       if rng.chance(0.6) {
         game.give(order, tile) catch _ {}
       }
+    }
+  }
+
+  for tile in 0..tile_count {
+    if game.land.cells[tile].barrier > 0 and rng.chance(0.5) {
+      game.give(:take_back, tile) catch _ {}
     }
   }
 }
