@@ -74,8 +74,17 @@ spec fn is_done(task: Task, was: Cell, now: Cell) -> Bool {
 pub fn Bulldozer.work(edit self, edit land: Land, edit setbacks: List<Setback>) {
   claim has_built(old land, land, (old self).due_job())
 
+  // It makes up no job.
+  claim every job in @jobs { (old @jobs).has(job) }
+
   overrun = @jobs.filter(each => land.cells[each.site].lava > 0)
-  for job in overrun {
+  for at, job in overrun {
+    invariant every each in @jobs { (old @jobs).has(each) and not overrun[..at].has(each) }
+
+    // The first job keeps its place and its progress, unless it's given up.
+    invariant (@jobs.first() == (old @jobs).first() and @progress == old @progress)
+      or (@progress == 0 and land.cells[(old @jobs)[0].site].lava > 0)
+
     @cancel(job.site)
     setbacks.push(:site_overrun)
   }

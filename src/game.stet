@@ -1,6 +1,6 @@
 // One game, from the first tremor to the verdict. It knows nothing about the screen or the clock.
 import random
-import ./bulldozer { Bulldozer, has_built }
+import ./bulldozer { Bulldozer, Job, has_built }
 import ./cell { Jets }
 import ./coast { Coast }
 import ./eruption { Eruption, Phase }
@@ -8,7 +8,7 @@ import ./flow_law { has_flowed }
 import ./grid { Tile }
 import ./harbor { Passage, Sounding, is_free_of_rock, is_sailable }
 import ./hoses { Hoses, are_spared, is_sound }
-import ./land { Land, has_erupted }
+import ./land { Land, has_erupted, keeps_rock }
 import ./orders { Refusal, Setback }
 
 pub const points_for_harbor = 1000
@@ -125,6 +125,13 @@ pub fn Game.give(edit self, order: Order, tile: Tile) {
   // An order that's refused changes nothing.
   claim if fails { identical(self, old self) }
 
+  // **Only taking back orders a leveling,** and only of the tile that was chosen.
+  claim every job in @bulldozer.jobs {
+    if job.task == :level and not (old @bulldozer.jobs).has(job) {
+      order == :take_back and job.site == tile
+    }
+  }
+
   if @outcome() is not none { fail Refusal.game_over }
   match order {
     :barrier => {
@@ -151,8 +158,17 @@ spec fn is_fed(before: Land, after: Land, phase: Phase) -> Bool {
 
 // Runs one tick, unless the game is over, and returns what went wrong for the town in it.
 pub fn Game.advance(edit self) -> List<Setback> {
-  // **Rock stays** from one tick to the next.
-  claim every tile: Tile { @land.cells[tile].rock >= old @land.cells[tile].rock }
+  // **Rock stays** from one tick to the next, and never sinks.
+  claim every tile: Tile { keeps_rock(old @land.cells[tile], @land.cells[tile]) }
+
+  // **No ground is lowered but by a leveling that was ordered there,** in the tick that it's due.
+  claim every tile: Tile {
+    if @land.cells[tile].floor() < (old @land.cells[tile]).floor() {
+      (old @bulldozer).due_job() == some(Job { task: :level, site: tile })
+    }
+  }
+
+  claim every job in @bulldozer.jobs { (old @bulldozer.jobs).has(job) }
 
   // The clock moves on until there's a verdict, and then nothing changes.
   claim if (old self).outcome() is none {
