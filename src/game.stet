@@ -228,6 +228,15 @@ pub fn Game.advance(edit self) -> List<Setback> {
 
   // The search is the slowest part of a tick, and few ticks move the shore.
   soundings = harbor.soundings(@land)
+
+  // With the same soundings, every tile is as open to a boat as it was.
+  prove if soundings == @soundings {
+    every tile: Tile {
+      (@land.cells[tile].surface() < 0) == ((old @land.cells[tile]).surface() < 0)
+        and (@land.cells[tile].floor() < 0) == ((old @land.cells[tile]).floor() < 0)
+    }
+  }
+
   if soundings != @soundings {
     (@passage, @soundings) = (harbor.passage(@land, @docks), soundings)
   }
