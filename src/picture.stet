@@ -1,4 +1,5 @@
 // Paints the land at any size. A character holds two pixels, one above the other.
+import arrays
 import extra/tui { Frame, Style }
 import ./cell { meter }
 import ./grid { Tile, column_of, columns, nearest_tile, row_of, rows, tile_count }
@@ -6,6 +7,8 @@ import ./land { Land }
 import ./palette { Material, Rgb }
 
 data Look { material: Material, color: Rgb, height: F64 }
+
+data Pixel { color: Rgb, is_water: Bool }
 
 // The ground is shaded in bands of this height, like the contours of a chart.
 const contour = 4.0 * F64(meter)
@@ -48,9 +51,9 @@ pub fn speckle(a: Int, b: Int, c: Int) -> F64 {
   F64(hash >> 22) / 1024.0
 }
 
-// Blends the four nearest tiles. Only those of the strongest material count, so a shore or the edge
-// of a flow is rounded but stays sharp.
-fn Picture.pixel(self, x: Int, y: Int) -> Rgb {
+// Blends the four nearest tiles. Only those of one material count, which is water or else the
+// strongest on land, so a shore or the edge of a flow is rounded but stays sharp.
+fn Picture.pixel(self, x: Int, y: Int) -> Pixel {
   across = (F64(x) + 0.5) * F64(columns) / F64(@width) - 0.5
   down = (F64(y) + 0.5) * F64(rows) / F64(2 * @height) - 0.5
   column = across.floor().to_int_clamped(-1, columns)
@@ -63,11 +66,13 @@ fn Picture.pixel(self, x: Int, y: Int) -> Rgb {
     (@looks[nearest_tile(column + 1, row + 1)], right * below),
   ]
 
+  is_water = shows_water(corners)
   var weights = [0.0; 5], colors = [palette.rgb(0); 5], strongest = Material.water
   var height = 0.0
   for (look, weight) in corners {
     if weight <= 0.0 { continue }
     height += look.height * weight
+    if (look.material is :water) != is_water { continue }
     slot = Int(look.material)
     weights[slot] += weight
     colors[slot] = colors[slot].mixed(look.color, weight / weights[slot])
@@ -75,7 +80,19 @@ fn Picture.pixel(self, x: Int, y: Int) -> Rgb {
   }
 
   band = if strongest is :soil | :rock { 0.9 + 0.16 * (height % contour) / contour } else { 1.0 }
-  colors[Int(strongest)].lit(band * @grain(strongest, x, y))
+  Pixel { color: colors[Int(strongest)].lit(band * @grain(strongest, x, y)), is_water }
+}
+
+// Water has to outweigh all the land together. Two tiles of it that meet only at a corner don't add
+// up, so the land is drawn between them.
+fn shows_water(corners: [(Look, F64); 4]) -> Bool {
+  [north_west, north_east, south_west, south_east] =
+    arrays.map(corners, ((look, weight)) => if look.material is :water { weight } else { 0.0 })
+
+  // Any two tiles that are on different diagonals share a side.
+  (falling, rising) = (north_west + south_east, north_east + south_west)
+  if falling > 0.0 and rising > 0.0 { return falling + rising > 0.5 }
+  max(max(north_west, south_east), max(north_east, south_west)) > 0.5
 }
 
 fn Picture.grain(self, material: Material, x: Int, y: Int) -> F64 {
@@ -91,7 +108,11 @@ pub fn Picture.paint(self, edit frame: Frame) {
   for row in 0..frame.rows {
     for column in 0..frame.columns {
       (x, y) = (@left + column, 2 * (@top + row))
-      style = Style { color: @pixel(x, y).color(), background: @pixel(x, y + 1).color() }
+      style = Style {
+        color: @pixel(x, y).color.color(),
+        background: @pixel(x, y + 1).color.color(),
+      }
+
       frame.put(column, row, "▀", style)
     }
   }
@@ -109,7 +130,7 @@ pub fn Picture.write(self, edit frame: Frame, place: (Int, Int), text: Str, ink:
   for offset, char in text.char_list() {
     (column, row) = (place.0 + offset, place.1)
     (x, y) = (@left + column, 2 * (@top + row))
-    behind = @pixel(x, y).mixed(@pixel(x, y + 1), 0.5)
+    behind = @pixel(x, y).color.mixed(@pixel(x, y + 1).color, 0.5)
     frame.put(column, row, "{char}", Style { color: ink.color(), background: behind.color() })
   }
 }
