@@ -17,9 +17,11 @@
 11. Looking changes nothing. The same orders at the same moments give the same game, whether the forecast is shown or not.
 12. Leveling changes the ground of no tile but the one that I chose, and only when the bulldozer finishes it.
 13. A game in which I order no leveling plays exactly as it did before there was leveling.
+14. Whenever the whole map is in sight, at any size, the water that's drawn joins the docks to the sea if, and only if, the channel is open.
 
 ## Other rules that a player would notice
 - Lava, boats and hoses pass only between tiles that share a side, so a diagonal line is a full wall.
+- At every size, water tiles that meet only at a corner are drawn apart, and those that share a side are drawn joined. Shores are rounded, and a mark always stands on its own tile's ground. The cursor's brackets hide what's under them, even water.
 - The sea is any water on the edge of the map. A way to it from one of the three docks is enough.
 - A game ends early only when hardened rock seals the channel. Otherwise the harbor is judged when the last lava has hardened, and not when the vents stop.
 - A hose may draw from any open water, even a pool that's cut off from the sea.

@@ -14,8 +14,18 @@ data Pixel { color: Rgb, is_water: Bool }
 const contour = 4.0 * F64(meter)
 
 // The whole map is `width` by `height` characters. `left` and `top` are how many of those have
-// scrolled out of the frame.
-pub type Picture { looks: List<Look>, width: Int, height: Int, left: Int, top: Int, tick: Size }
+// scrolled out of the frame. `across` and `down` say where each column and row of pixels is, in
+// tiles from the middle of the first one.
+pub type Picture {
+  looks: List<Look>,
+  width: Int,
+  height: Int,
+  across: List<F64>,
+  down: List<F64>,
+  left: Int,
+  top: Int,
+  tick: Size,
+}
 
 // The map is stretched to fill the frame. But a tile needs two characters, so in a small frame the
 // map scrolls to keep `focus` in sight.
@@ -25,10 +35,33 @@ pub fn Picture.new(land: Land, frame: Frame, focus: Tile, tick: Size) -> Picture
     looks: List.filled_by(tile_count, tile => look_of(land, tile)),
     width,
     height,
+    across: positions(width, columns, column => middle_column(column, width)),
+    down: positions(2 * height, rows, row => 2 * middle_row(row, height)),
     left: (2 * column_of(focus) + 1 - frame.columns / 2).clamp(0, width - frame.columns),
     top: (row_of(focus) - frame.rows / 2).clamp(0, height - frame.rows),
     tick,
   }
+}
+
+// Where the two characters at the middle of a tile begin, in the whole map.
+fn middle_column(column: Int, width: Int) -> Int {
+  ((2 * column + 1) * width - columns) / (2 * columns)
+}
+
+fn middle_row(row: Int, height: Int) -> Int { (2 * row + 1) * height / (2 * rows) }
+
+// Spreads a line of pixels over a line of tiles. Marks are written on the two pixels that begin at
+// a tile's `middle`, so those are kept within a quarter of a tile of it. A mark then stands on its
+// own tile's ground, and can't join water or part it.
+fn positions(pixels: Int, tiles: Int, middle: fn(Int) -> Int) -> List<F64> {
+  var line = List.filled_by(pixels, pixel => (F64(pixel) + 0.5) * F64(tiles) / F64(pixels) - 0.5)
+  for tile in 0..tiles {
+    for pixel in middle(tile)..middle(tile) + 2 {
+      line[pixel] = line[pixel].clamp(F64(tile) - 0.25, F64(tile) + 0.25)
+    }
+  }
+
+  line
 }
 
 // The light comes from the top left, so that ridges and hollows stand out.
@@ -54,8 +87,7 @@ pub fn speckle(a: Int, b: Int, c: Int) -> F64 {
 // Blends the four nearest tiles. Only those of one material count, which is water or else the
 // strongest on land, so a shore or the edge of a flow is rounded but stays sharp.
 fn Picture.pixel(self, x: Int, y: Int) -> Pixel {
-  across = (F64(x) + 0.5) * F64(columns) / F64(@width) - 0.5
-  down = (F64(y) + 0.5) * F64(rows) / F64(2 * @height) - 0.5
+  (across, down) = (@across[x], @down[y])
   column = across.floor().to_int_clamped(-1, columns)
   row = down.floor().to_int_clamped(-1, rows)
   (right, below) = (across - F64(column), down - F64(row))
@@ -120,17 +152,23 @@ pub fn Picture.paint(self, edit frame: Frame) {
 
 // Returns where in the frame the two characters at the middle of a tile begin.
 pub fn Picture.place_of(self, tile: Tile) -> (Int, Int) {
-  column = ((2 * column_of(tile) + 1) * @width - columns) / (2 * columns)
-  row = (2 * row_of(tile) + 1) * @height / (2 * rows)
-  (column - @left, row - @top)
+  (middle_column(column_of(tile), @width) - @left, middle_row(row_of(tile), @height) - @top)
 }
 
-// Writes over the land, and keeps its colors behind the text.
+// Writes over the land, and keeps its colors behind the text. On a shore it keeps only the land's,
+// since a blend could pass for water.
 pub fn Picture.write(self, edit frame: Frame, place: (Int, Int), text: Str, ink: Rgb) {
   for offset, char in text.char_list() {
     (column, row) = (place.0 + offset, place.1)
+    if not (0 <= column < frame.columns and 0 <= row < frame.rows) { continue }
     (x, y) = (@left + column, 2 * (@top + row))
-    behind = @pixel(x, y).color.mixed(@pixel(x, y + 1).color, 0.5)
+    (upper, lower) = (@pixel(x, y), @pixel(x, y + 1))
+    behind = match (upper.is_water, lower.is_water) {
+      (true, false) => lower.color
+      (false, true) => upper.color
+      else => upper.color.mixed(lower.color, 0.5)
+    }
+
     frame.put(column, row, "{char}", Style { color: ink.color(), background: behind.color() })
   }
 }
