@@ -198,6 +198,34 @@ test "the news tells of a free pump just when lava has freed one" {
   expect news.contains("pump is free") == (after.free_pumps() > before.free_pumps())
 }
 
+const pump_news = "A hose is lost. Its pump is free."
+
+// Lava frees one of these pumps at 108.5 seconds, while it's running through the town.
+fn pumps_by_the_town() -> Player {
+  var player = Player.arriving(62)
+  for column in [18, 15, 21] { _ = player.press_at(column, 11, "hp") }
+  player
+}
+
+test "the news of a freed pump stays for 4 seconds, while homes burn" {
+  var player = pumps_by_the_town()
+  freed = player.play_to(1085)
+  expect freed.contains(pump_news) and freed.contains("Free pumps 1")
+  expect freed.contains("Homes 25/36")
+
+  last = player.play_to(1124)
+  expect last.contains(pump_news) and last.contains("Homes 20/36")
+  after = player.play_to(1125)
+  expect after.contains("Lava has taken a home.") and after.contains("Homes 19/36")
+}
+
+test "at the fast speed, those are 4 real seconds" {
+  var player = pumps_by_the_town()
+  _ = player.press("f")
+  expect player.play_to(1200).contains(pump_news)
+  expect not player.play_to(1260).contains(pump_news) and player.app.game.tick == 1260
+}
+
 // The description of this tile, without the summary that's beside it.
 fn description_at(edit player: Player, column: Int, row: Int) -> Text {
   player.press_at(column, row, "").lines()[21].cut_text("  ").0
