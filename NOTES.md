@@ -34,7 +34,8 @@
 - `x` on molten lava says "No crew can work on molten lava." only where I've built a barrier and not leveled it. On other lava it says "There's no hose or order there."
 - One crew lays the hoses in turn, at two tiles a second. Moving a pump takes no time, and jets that overlap add up.
 - Lava cuts a hose back to the last tile before it where no other hose ends, and the hose sprays on from there. It's lost if there's no such tile on land, or if its intake is buried. Lost hose and its pump go back to the store.
-- The news of a lost hose is "A hose is lost.", with "Its pump is free." only if it had one. When several things go wrong in one tick, a freed pump is the news.
+- The news of a lost hose is "A hose is lost.", with "Its pump is free." only if it had one.
+- The news of a freed pump stays for 4 real seconds of running clock, at either speed. Other news in that time, or in the same tick, is dropped, but another freed pump starts the 4 seconds again. An order, even one that's refused, or the verdict ends it sooner.
 - The bulldozer can build on land that lava has made in the sea, and where a home has burned.
 - Where hoses overlap, an order goes to the one that ends on the tile, and then to one that has a pump.
 - Tremors give 12 seconds of warning, or 5 for the first surge. The first and last surges come from the middle vent.

@@ -7,7 +7,7 @@ import ./orders { Setback }
 const fast_ticks_per_beat = 4
 const notice_beats = 40
 
-pub data Notice { text: Text, beats_left: Size = notice_beats }
+pub data Notice { text: Text, is_urgent: Bool = false, beats_left: Size = notice_beats }
 
 // The briefing opens the program, and `help` is the same page when the player asks for it.
 pub type Dialog = briefing | help | quitting | verdict
@@ -80,16 +80,19 @@ pub fn App.beat(edit self) {
   @age_notice()
   for _ in 0..ticks {
     if @game.outcome() is not none { break }
-    if news_of(@game.advance()) is some(setback) { @notice = Notice { text: setback.message } }
+    for setback in @game.advance() { @report(setback) }
     @forecast.follow(@game)
   }
 
   if @game.outcome() is not none { (@dialog, @notice) = (:verdict, none) }
 }
 
-// There's room for one of a tick's setbacks. That's the last, unless a pump needs a new hose.
-fn news_of(setbacks: [Setback]) -> Setback? {
-  if setbacks.has(:pump_freed) { :pump_freed } else { setbacks.last() }
+// There's room for one setback. That's the latest, unless a pump needs a new hose, which stays the
+// news for its full time.
+fn App.report(edit self, setback: Setback) {
+  is_urgent = setback == :pump_freed
+  if @notice is some(shown) and shown.is_urgent and not is_urgent { return }
+  @notice = Notice { text: setback.message, is_urgent }
 }
 
 fn App.age_notice(edit self) {
