@@ -148,6 +148,37 @@ test "a site to be leveled stands out only if lava will get there first" {
   check_screen(edit timely)
 }
 
+// The tile's two characters with the forecast shown, and whether each stands on black.
+fn Look.sign_on(self, tile: Tile) -> (Text, List<Bool>) {
+  shown = @at(tile).map(((_, now)) => now)
+  (
+    shown.map(glyph => "{glyph.char}").join(""),
+    shown.map(glyph => shade_of(glyph.style.background).brightness() == 0),
+  )
+}
+
+// The cursor's brackets would hide half of a tile on each side of it.
+fn look_from_afar(edit player: Player) -> Look {
+  _ = player.press_at(0, 0, "")
+  look(edit player)
+}
+
+test "a nozzle shows beside a site that will be built, and only it stands out if it will be cut" {
+  var player = Player.arriving(1)
+  _ = player.press_at(20, 9, "hb")
+  expect look_from_afar(edit player).sign_on(tile_at(20, 9)) == ("H1", [true, false])
+  _ = player.press_at(20, 9, "p")
+  expect look_from_afar(edit player).sign_on(tile_at(20, 9)) == ("P1", [false, false])
+}
+
+test "a nozzle and a site both stand out if both will be lost, and the bulldozer is still drawn" {
+  var player = Player.arriving(1)
+  _ = (player.press_at(21, 8, "b"), player.press_at(22, 8, "hb"))
+  seen = look_from_afar(edit player)
+  expect seen.sign_on(tile_at(22, 8)) == ("H1", [true, true])
+  expect seen.sign_on(tile_at(21, 8)) == ("▚1", [false, false])
+}
+
 test "there are no marks after a game" {
   var player = Player.arriving(4)
   _ = (player.finish(), player.press("\x1b"))

@@ -93,6 +93,14 @@ test "a site to be leveled has arrows, both while it waits and under the bulldoz
   expect not player.play_to(180).contains("↓")
 }
 
+test "a nozzle shows beside the arrow of a site to be leveled, in place of the bulldozer" {
+  var player = plain()
+  _ = (player.press("b"), player.play_to(60), player.press("xhW"))
+  expect places_of(player.frame(), "H↓") == [(40, 7)] and not player.press("").contains("▚")
+  _ = player.play_to(120)
+  expect places_of(player.frame(), "H○") == [(40, 7)]
+}
+
 test "a leveled tile is drawn just as if nothing had been built there" {
   var player = plain(), idle = plain()
   _ = (player.press("b"), player.play_to(60), player.press("x"), player.play_to(120))
