@@ -232,6 +232,45 @@ test "in a busy game, every mark shows, and hides nothing that matters" (seed: u
   }
 }
 
+// Every nozzle and every site can be read, and stands on black just if it's the one in danger.
+fn check_signs(edit player: Player) {
+  seen = look_from_afar(edit player)
+  (game, forecast) = (player.app.game, player.app.forecast)
+  (nozzles, sites) = (game.hoses.lines.map(hose => hose.nozzle()), game.bulldozer.sites())
+  for tile in nozzles + sites {
+    (text, is_black) = seen.sign_on(tile)
+    is_cut = forecast.cut_nozzles(game).has(tile)
+    is_overrun = forecast.overrun_sites(game).has(tile)
+    if game.hoses.lines.first_where(each => each.nozzle() == tile) is some(hose) {
+      expect text.starts_with(if hose.has_pump { "P" } else { "H" }) and is_black[0] == is_cut
+    }
+
+    if game.bulldozer.jobs.first_where(each => each.site == tile) is some(job) {
+      count = sites.count(site => site == tile)
+      expect text.ends_with(if job.task == :level { "↓" } else { "{count}" })
+      expect is_black[1] == is_overrun
+    }
+
+    if not nozzles.has(tile) or not sites.has(tile) { expect is_black[0] == is_black[1] }
+  }
+}
+
+test "whatever orders share a tile, each shows, with its own fate" (seed: u32) {
+  set_time_limit(120s)
+  var player = Player.arriving(seed), rng = random.new(seed)
+  middle = column_of(player.app.game.eruption.surges[0].vent)
+  places = List.filled_by(4, _ => (middle + rng.between(-4, 4), rng.between(7, 12)))
+  for _ in 0..4 {
+    for (column, row) in places {
+      _ = player.press_at(column, row, ["b", "hb", "bbhp", "xxh", "xxx"][rng.below(5)])
+    }
+
+    check_signs(edit player)
+    check_screen(edit player)
+    _ = player.play_to(player.app.game.tick + rng.between(1, 150))
+  }
+}
+
 test "marks are drawn on their tiles, whether the map is stretched or scrolled" {
   // The frame's size, and where the second character of the water at (22, 15) is in it.
   (size, column, row) = each(((160, 44), 90, 32), ((30, 12), 15, 5))
