@@ -49,6 +49,7 @@
 - The forecast's times count from now, in the game's seconds, rounded up. A verdict that falls just as the first unannounced surge would start is within the forecast.
 - A tile with molten lava on it has no mark and no time, even under water. Once that lava has hardened, the tile is marked if more will come.
 - A nozzle stands out if lava will cut any part of its hose, laid or not, or bury its intake. Once it's been cut back, it stands out only if that will happen again.
+- On a tile with both a nozzle and a site, the bulldozer isn't drawn. The letter stands on black only if the hose will be cut or lost, and the site's half only if the site will be overrun. A half that doesn't takes the color of any mark.
 - "Closing in 49s" gives the time until the channel next closes, even if it would open again. It's there whether the forecast is shown or not, but never in place of "Channel BLOCKED" or "Channel SEALED".
 - Hose that's still to be laid is dashed, and a jet's reach is dotted.
 - "New coast" plays the next seed. Nothing is saved.

@@ -29,13 +29,26 @@ data Spot { column: Int, row: Int, text: Text, style: Style }
 
 pub fn draw(edit frame: Frame, picture: Picture, game: Game, forecast: Forecast) {
   lines = frame.runs()
-  doomed = forecast.burning_homes(game) + forecast.cut_nozzles(game) + forecast.overrun_sites(game)
+  (cut, overrun) = (forecast.cut_nozzles(game), forecast.overrun_sites(game))
+  doomed = forecast.burning_homes(game) + cut + overrun
   for tile, arrival in forecast.arrivals(game) {
+    if arrival is none and not doomed.has(tile) { continue }
+
+    // A nozzle and a site on one tile have a character each, and one may outlast the other.
+    is_shared = game.hoses.has_nozzle_at(tile) and game.bulldozer.sites().has(tile)
+    is_doomed = if is_shared { [cut.has(tile), overrun.has(tile)] } else { [doomed.has(tile); 2] }
+
+    place = picture.place_of(tile)
+    spots = spots_at(lines, place)
     mark = arrival.map(ticks => if ticks <= urgent_ticks { Mark.urgent } else { :later })
-    if doomed.has(tile) {
-      draw_doomed(edit frame, spots_at(lines, picture.place_of(tile)), mark)
-    } else if mark is some(shown) {
-      draw_mark(edit frame, picture, spots_at(lines, picture.place_of(tile)), shown)
+    draw_doomed(edit frame, spots.filter(spot => is_doomed[spot.column - place.0]), mark)
+    if mark is some(shown) {
+      draw_mark(
+        edit frame,
+        picture,
+        spots.filter(spot => not is_doomed[spot.column - place.0]),
+        shown,
+      )
     }
   }
 }

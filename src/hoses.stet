@@ -79,11 +79,13 @@ pub fn Hoses.free_pumps(self) -> Int { pump_count - @lines.count(hose => hose.ha
 
 pub fn Hoses.free_length(self) -> Int { hose_stock - @lines.sum(hose => hose.path.size - 1) }
 
+pub fn Hoses.has_nozzle_at(self, tile: Tile) -> Bool { @lines.any(hose => hose.nozzle() == tile) }
+
 // Orders a hose to this tile from the nearest water, by a way that keeps off molten lava.
 pub fn Hoses.lay(edit self, land: Land, nozzle: Tile) {
   if land.cells[nozzle].is_open_water() { fail Refusal.in_water }
   if land.cells[nozzle].lava > 0 { fail Refusal.on_lava }
-  if @lines.any(hose => hose.nozzle() == nozzle) { fail Refusal.has_nozzle }
+  if @has_nozzle_at(nozzle) { fail Refusal.has_nozzle }
 
   is_water = paths.mask(tile => land.cells[tile].is_open_water())
   is_clear = paths.mask(tile => is_water[tile] or land.cells[tile].lava == 0)

@@ -74,19 +74,23 @@ fn draw_fissure(edit frame: Frame, picture: Picture, game: Game) {
 }
 
 // Each site shows how many lifts it's waiting for, or that it's coming down. The bulldozer is at
-// the first, and hides its left half.
+// the first, and hides its left half. A nozzle on the tile keeps that half for itself.
 fn draw_barrier_sites(edit frame: Frame, picture: Picture, game: Game) {
   sites = game.bulldozer.sites()
   for job in game.bulldozer.jobs {
-    sign = match job.task {
-      :raise => "+{sites.count(each => each == job.site)}"
-      :level => "↓↓"
+    (left, right) = match job.task {
+      :raise => ("+", "{sites.count(each => each == job.site)}")
+      :level => ("↓", "↓")
     }
 
-    picture.mark(edit frame, job.site, sign, survey_stake)
+    (column, row) = picture.place_of(job.site)
+    picture.write(edit frame, (column + 1, row), right, survey_stake)
+    if not game.hoses.has_nozzle_at(job.site) {
+      picture.mark(edit frame, job.site, left, survey_stake)
+    }
   }
 
-  if sites.first() is some(site) {
+  if sites.first() is some(site) and not game.hoses.has_nozzle_at(site) {
     picture.mark(edit frame, site, if game.tick / 3 % 2 == 0 { "▚" } else { "▞" }, alarm)
   }
 }
