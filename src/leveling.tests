@@ -69,6 +69,24 @@ test "a leveling that lava reaches first is dropped, and can't be ordered again"
   expect work(player.press("x")) == "0  No crew can work on molten lava."
 }
 
+test "a film of lava has a thickness, and once it has buried a barrier, x says so" {
+  var player = Player.arriving(1)
+  _ = player.press_at(23, 11, "bb")
+  expect ground(player.play_to(829)) == "Height 8.8 m, lava <0.1 m at 817°C"
+  expect work(player.press("x")) == "0  No crew can work on molten lava."
+
+  expect ground(player.play_to(900)) == "Height 8.9 m, new rock <0.1 m"
+  expect work(player.press("x")) == "0  Lava has hardened over that barrier."
+  expect work(player.press("b")) == "1"
+}
+
+test "x finds nothing on rock that has buried no barrier" {
+  var player = Player.arriving(1)
+  _ = player.press_at(22, 8, "")
+  expect ground(player.play_to(900)) == "Height 12.7 m, new rock 5.9 m"
+  expect work(player.press("x")) == "0  There's no hose or order there."
+}
+
 test "the forecast counts on a leveling at once, and the homes that it spares do stand" {
   var player = Player.arriving(25)
   _ = player.press_at(20, 7, "vbb")
