@@ -145,3 +145,41 @@ test "leveling leaves rock where it is, on land, in the sea or over an older bar
   _ = bulldozer.work_for(edit land, ticks_per_job)
   expect land == hardened
 }
+
+type Happening = built | flooded | hardened | leveled
+
+// What a player who had watched these things happen to a tile would expect to hear.
+test "whatever a tile has been through, a leveling that's refused gives the true reason" {
+  var land = field(), bulldozer = Bulldozer.new()
+  var is_standing = false, is_buried = false, is_molten = false
+  for _ in 0..5 {
+    match each(Happening.all) {
+      :built if not is_molten => {
+        land.pile_earth(5, lift)
+        is_standing = true
+      }
+      :leveled if not is_molten => {
+        land.level(5)
+        is_standing = false
+      }
+      :flooded => {
+        land.erupt(5, 32)
+        is_molten = true
+      }
+      :hardened if is_molten => {
+        land.harden()
+        (is_buried, is_standing, is_molten) = (is_buried or is_standing, false, false)
+      }
+      else => {}
+    }
+  }
+
+  var reason = ""
+  bulldozer.order_leveling(land, 5) catch refusal { reason = refusal.message }
+  expect reason == match (is_molten, is_standing, is_buried) {
+    (true, true, _) | (true, _, true) => "No crew can work on molten lava."
+    (false, true, _) => ""
+    (false, false, true) => "Lava has hardened over that barrier."
+    (_, false, false) => "There's no hose or order there."
+  }
+}
