@@ -1,7 +1,7 @@
 # Notes
 
 ## Open questions about the spec
-- Should the bulldozer be able to dig out rock? The ticket for leveling says that a leveled tile is back at the height that it had when the game began, as plain ground. Where lava has hardened on the tile, that would break rules 2 and 3, so those win. Leveling takes off only the barrier that stands on top of the rock, and the tile is then drawn and described as rock. A barrier that lava has hardened over can't be leveled, since the rock on it would sink. `x` there says "There's no hose or order there."
+None.
 
 ## Rules that must always hold
 1. Lava only runs downhill, and favors no direction. It piles up behind a barrier until it's higher than the barrier or finds a way around.
@@ -31,6 +31,8 @@
 - Barriers and nozzles need dry ground with no molten lava. A barrier can't go on a standing home or a vent.
 - Orders to raise or level a tile that lava reaches are dropped, with the same news. A barrier that lava has hardened over can be built on again.
 - Leveling goes to the end of the bulldozer's queue, and counts as one in "To build". The barrier stands whole until it's done, and canceling loses the work so far. Until then, `b` there says "That barrier is coming down." Afterward, the tile can take 9 m again.
+- The bulldozer never digs out rock, however thin. A barrier on rock is leveled down to the rock, and a buried one stays. Where a buried barrier is all that `x` finds, it says "Lava has hardened over that barrier."
+- A thickness of rock or lava, or a depth of water, that would round to "0.0 m" reads "<0.1 m". A height can read "0.0 m".
 - `x` on molten lava says "No crew can work on molten lava." only where I've built a barrier and not leveled it. On other lava it says "There's no hose or order there."
 - One crew lays the hoses in turn, at two tiles a second. Moving a pump takes no time, and jets that overlap add up.
 - Lava cuts a hose back to the last tile before it where no other hose ends, and the hose sprays on from there. It's lost if there's no such tile on land, or if its intake is buried. Lost hose and its pump go back to the store.

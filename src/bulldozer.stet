@@ -36,6 +36,7 @@ pub fn Bulldozer.order_lift(edit self, land: Land, tile: Tile) {
 pub fn Bulldozer.order_leveling(edit self, land: Land, tile: Tile) {
   cell = land.cells[tile]
   if cell.earth > 0 and cell.lava > 0 { fail Refusal.on_lava }
+  if cell.earth > 0 and cell.barrier == 0 { fail Refusal.buried }
   if cell.barrier == 0 { fail Refusal.nothing_there }
   @jobs.push(Job { task: :level, site: tile })
 }

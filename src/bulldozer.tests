@@ -128,7 +128,7 @@ test "a barrier that lava has buried can't be leveled" {
   land.pile_earth(5, lift)
   land.erupt(5, 1)
   land.harden()
-  expect bulldozer.order_leveling(land, 5) fails :nothing_there
+  expect bulldozer.order_leveling(land, 5) fails :buried
   land.erupt(5, 1)
   expect bulldozer.order_leveling(land, 5) fails :on_lava
 }

@@ -356,9 +356,7 @@ fn Ledger.take_back(edit self, edit game: Game, tile: Tile) {
     game.give(:take_back, tile)
     @queue.push((tile, true))
   } else if @buried[tile] > 0 {
-    var reason = ""
-    game.give(:take_back, tile) catch refusal { reason = refusal.message }
-    expect reason == "Lava has hardened over that barrier."
+    expect game.give(:take_back, tile) fails :buried
   } else {
     expect game.give(:take_back, tile) fails :nothing_there
   }

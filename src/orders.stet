@@ -8,6 +8,7 @@ pub table Refusal | message: Str {
   on_vent         | "Nothing can plug a vent."
   high_enough     | "A barrier can't go any higher."
   coming_down     | "That barrier is coming down."
+  buried          | "Lava has hardened over that barrier."
   has_nozzle      | "A hose already ends there."
   no_way_to_shore | "Lava cuts that off from the shore."
   out_of_hose     | "Not enough hose. Take one up with x."

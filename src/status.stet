@@ -163,16 +163,21 @@ fn summary(game: Game, forecast: Forecast) -> Text {
 
 fn meters(height: Int) -> Text { "{(F64(height) / F64(meter)).to_fixed(1)} m" }
 
+// Even a film of water, lava or rock changes what can be done on a tile, so none reads as nothing.
+fn thickness(amount: Int) -> Text {
+  if amount < meter / 20 { "<0.1 m" } else { meters(amount) }
+}
+
 // Basalt erupts at about 1,150°C, and is solid by 800°C.
 fn celsius(heat: Heat) -> Int { 800 + 350 * heat / max_heat }
 
 fn describe(cell: Cell) -> Text {
-  (height, lava) = (meters(cell.surface().abs()), "{meters(cell.lava)} at {celsius(cell.heat)}°C")
+  (height, depth) = (meters(cell.surface()), thickness(-cell.surface()))
   match palette.material_of(cell) {
-    :water if cell.lava > 0 => "Water {height} deep, over lava"
-    :water => "Water {height} deep"
-    :lava => "Height {height}, lava {lava}"
-    :rock => "Height {height}, new rock {meters(cell.rock)}"
+    :water if cell.lava > 0 => "Water {depth} deep, over lava"
+    :water => "Water {depth} deep"
+    :lava => "Height {height}, lava {thickness(cell.lava)} at {celsius(cell.heat)}°C"
+    :rock => "Height {height}, new rock {thickness(cell.rock)}"
     :barrier => "Height {height}, barrier {meters(cell.barrier)}"
     :soil => "Height {height}"
   }
