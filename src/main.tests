@@ -2,6 +2,7 @@
 import sockets { FakeSignals }
 import system { FakeEnv, FakeLog, FakeStdin, FakeStdout }
 import unix { FakeTerminal }
+import extra/tui
 
 with Env = FakeEnv.new(),
   Log = FakeLog.new(),
@@ -55,4 +56,44 @@ test "the terminal is put back after SIGTERM" {
 test "it says so if there's no terminal" {
   Terminal.attached = false
   expect main() == 1 and Log.lines.any(line => line.contains("can't use the terminal"))
+}
+
+const warning = "The map needs 256 colors. Check TERM, and unset NO_COLOR."
+
+// Plays coast 1 with these variables set, and returns the screen that the keys lead to.
+fn screen_after(keys: Str, variables: [(Str, Str)]) -> Text {
+  run_as_written()
+  Env.arguments = ["--seed", "1"]
+  for (name, value) in variables { Env.vars[name] = value }
+  Stdin.after(1s, keys)
+  Stdin.after(2s, "\x03")
+  expect main() == 130
+
+  // The last frame is all that comes before the program leaves the alternate screen.
+  var pane = tui.Pane.new(80, 24, 0)
+  _ = pane.push(Stdout.out.cut_bytes("\x1b[?1049l").0)
+  pane.frame(0).text()
+}
+
+test "with too few colors, the briefing says so above its last line, and is all in sight" {
+  variables =
+    each<List<(Str, Str)>>([("TERM", "xterm-256color"), ("NO_COLOR", "1")], [("TERM", "xterm")])
+  (keys, last_line) = each(("", "Press Enter to play coast 1"), ("\r?", "Press Enter to go back"))
+  lines = screen_after(keys, variables).lines().map(line => Text(line))
+  at = lines.find_where(line => line.contains(warning)) else panic("there's no warning")
+  expect lines[at + 1].contains(last_line) and lines[at + 2].contains("╰")
+  expect lines[at - 2].contains("fast forward, this page, quit")
+  expect lines[at - 20].contains("HOLD THE HARBOR") and lines[at - 19].contains("A fissure has")
+}
+
+test "with too few colors, Enter still leads to the paused game" {
+  screen = screen_after("\r", [("TERM", "xterm"), ("NO_COLOR", each("", "1"))])
+  expect screen.starts_with(" PAUSED") and screen.contains("Give your orders")
+  expect not screen.contains(warning)
+}
+
+test "with 256 colors or more, the briefing has no warning" {
+  variables = each<List<(Str, Str)>>([], [("COLORTERM", "truecolor")])
+  screen = screen_after("", variables + [("TERM", "xterm-256color")])
+  expect screen.contains("Press Enter to play coast 1") and not screen.contains("256 colors")
 }
