@@ -97,3 +97,20 @@ test "with 256 colors or more, the briefing has no warning" {
   screen = screen_after("", variables + [("TERM", "xterm-256color")])
   expect screen.contains("Press Enter to play coast 1") and not screen.contains("256 colors")
 }
+
+// This goes by the codes that reach the terminal, and not by what the variables are meant to mean.
+test "the briefing warns just when the map is drawn in fewer than 256 colors" {
+  set_time_limit(120s)
+  variables = [
+    (
+      "TERM",
+      each("", "dumb", "vt100", "linux", "xterm", "screen", "xterm-256color", "xterm-direct"),
+    ),
+    ("COLORTERM", each("", "truecolor")),
+    ("NO_COLOR", each("", "1")),
+  ]
+
+  screen = screen_after("", variables.filter(((_, value)) => not value.is_empty()))
+  has_colors = Stdout.out.contains("38;5;") or Stdout.out.contains("38;2;")
+  expect screen.contains("Press Enter to play") and screen.contains(warning) != has_colors
+}
