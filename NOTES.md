@@ -43,6 +43,7 @@ None.
 - Tremors give 12 seconds of warning, or 5 for the first surge. The first and last surges come from the middle vent.
 - Every game starts paused, at normal speed. Until space first starts the clock, the line for news says "Give your orders, then press space.", except while it shows why an order was refused. In a pause, that reason stays until the next order.
 - The briefing that opens the program ends "Press Enter to play coast N". Whenever `?` opened it, it ends "Press Enter to go back".
+- On a terminal with fewer than 256 colors, the briefing has "The map needs 256 colors. Check TERM, and unset NO_COLOR." just above its last line, however it was opened.
 - The game stands still while the briefing or the question about quitting is open. The key that closes a dialog does only that.
 - The verdict counts "Homes saved" if the harbor is held, and "Homes standing" if it's lost.
 - Once a game is over, the top line says "Harbor held. Score N" or "Harbor lost. Score 0" in place of the news of the eruption, and no vent shows a warning. The lava, any sparks and the seismograph stay as they were at the end.

@@ -1,4 +1,5 @@
 // The boxes that cover the map. The game stands still while one is open.
+import colors { ColorSupport }
 import extra/term_ui as ui
 import extra/tui { Run, Style }
 import ./app { App }
@@ -27,17 +28,19 @@ const key_guide = [
   ("f  ?  q", "fast forward, this page, quit"),
 ]
 
-pub fn show(edit app: App) {
+const color_warning = "The map needs 256 colors. Check TERM, and unset NO_COLOR."
+
+pub fn show(edit app: App, support: ColorSupport) {
   dialog = app.dialog else return
   match dialog {
-    :briefing => briefing(edit app, "Press Enter to play coast {app.seed}")
-    :help => briefing(edit app, "Press Enter to go back")
+    :briefing => briefing(edit app, support, "Press Enter to play coast {app.seed}")
+    :help => briefing(edit app, support, "Press Enter to go back")
     :quitting => quitting(edit app)
     :verdict => verdict(edit app)
   }
 }
 
-fn briefing(edit app: App, last_line: Str) {
+fn briefing(edit app: App, support: ColorSupport, last_line: Str) {
   ui.dialog(
     "briefing",
     "HOLD THE HARBOR",
@@ -50,7 +53,13 @@ fn briefing(edit app: App, last_line: Str) {
           ui.styled_text([Run { text: key.pad_end(14), style: bold }, Run { text: action }])
         }
       )
-      ui.label(last_line, style: bold, align: :center)
+      ui.column(() => {
+        if support is not (:ansi256 | :true_color) {
+          ui.label(color_warning, style: bold, align: :center)
+        }
+
+        ui.label(last_line, style: bold, align: :center)
+      })
 
       if ui.is_pressed(:enter)
           or ui.is_pressed(:escape)

@@ -34,7 +34,9 @@ pub fn Player.on(coast: Coast, surges: [Surge], seed: u32 = 1) -> Player {
 
 pub fn Player.frame(edit self) -> Frame {
   edit app = @app
-  @session.render((edit provider) => with ui.View = edit provider { view.show(edit app) })
+  @session.render((edit provider) => with ui.View = edit provider {
+    view.show(edit app, :true_color)
+  })
 }
 
 // Returns the text on the screen after these keys are typed.

@@ -1,4 +1,5 @@
 // What the screen shows, and what each key does.
+import colors { ColorSupport }
 import extra/term_ui as ui
 import extra/tui { Key }
 import ./app { App }
@@ -18,7 +19,7 @@ table Direction | arrow: Key | letter: Char | capital: Char | columns: Int | row
 }
 
 // This runs again after every key or timer, so the state changes only inside a handler.
-pub fn show(edit app: App) {
+pub fn show(edit app: App, support: ColorSupport) {
   status.headline(app)
   ui.canvas((edit frame) => map_view.draw(edit frame, app.game, app.cursor, app.shown_forecast()))
   status.survey(app)
@@ -43,7 +44,7 @@ pub fn show(edit app: App) {
   }
 
   if app.is_running() and ui.every("beat", 1s / ticks_per_second) { app.beat() }
-  dialogs.show(edit app)
+  dialogs.show(edit app, support)
 }
 
 fn cursor_keys(edit app: App) {
