@@ -80,7 +80,7 @@ pub fn App.beat(edit self) {
   @age_notice()
   for _ in 0..ticks {
     if @game.outcome() is not none { break }
-    for setback in @game.advance() { @report(setback) }
+    report(@game.advance(), edit @notice)
     @forecast.follow(@game)
   }
 
@@ -89,10 +89,12 @@ pub fn App.beat(edit self) {
 
 // There's room for one setback. That's the latest, unless a pump needs a new hose, which stays the
 // news for its full time.
-fn App.report(edit self, setback: Setback) {
-  is_urgent = setback == :pump_freed
-  if @notice is some(shown) and shown.is_urgent and not is_urgent { return }
-  @notice = Notice { text: setback.message, is_urgent }
+fn report(setbacks: [Setback], edit notice: Notice?) {
+  for setback in setbacks {
+    is_urgent = setback == :pump_freed
+    if notice is some(shown) and shown.is_urgent and not is_urgent { continue }
+    notice = Notice { text: setback.message, is_urgent }
+  }
 }
 
 fn App.age_notice(edit self) {
