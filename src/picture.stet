@@ -1,5 +1,4 @@
 // Paints the land at any size. A character holds two pixels, one above the other.
-import arrays
 import extra/tui { Frame, Style }
 import ./cell { meter }
 import ./grid { Tile, column_of, columns, nearest_tile, row_of, rows, tile_count }
@@ -118,8 +117,12 @@ fn Picture.pixel(self, x: Int, y: Int) -> Pixel {
 // Water has to outweigh all the land together. Two tiles of it that meet only at a corner don't add
 // up, so the land is drawn between them.
 fn shows_water(corners: [(Look, F64); 4]) -> Bool {
-  [north_west, north_east, south_west, south_east] =
-    arrays.map(corners, ((look, weight)) => if look.material is :water { weight } else { 0.0 })
+  var weights = [0.0; 4]
+  for at, (look, weight) in corners {
+    if look.material is :water { weights[at] = weight }
+  }
+
+  [north_west, north_east, south_west, south_east] = weights
 
   // Any two tiles that are on different diagonals share a side.
   (falling, rising) = (north_west + south_east, north_east + south_west)
