@@ -1,14 +1,15 @@
 // How a game starts, and how its forecast keeps up.
 import random
-import ./player { Player }
+import ./test_helpers/player { Player }
+import ./test_helpers/screen { Line }
 
 const prompt = "Give your orders, then press space."
 
 // Three seconds pass and nothing moves. Then space starts the clock, at normal speed.
 fn check_waits_for_space(edit player: Player) {
   screen = player.wait(30)
-  expect screen.starts_with(" PAUSED") and screen.lines()[0].contains("Surge 1 of 6 in 5s")
-  expect screen.lines()[22].contains(prompt) and player.app.game == Game.new(player.app.seed)
+  expect screen.starts_with(" PAUSED") and Line.headline.of(screen).contains("Surge 1 of 6 in 5s")
+  expect Line.crews.of(screen).contains(prompt) and player.app.game == Game.new(player.app.seed)
 
   running = player.press(" ")
   expect running.starts_with(" HARBOR") and not running.contains(prompt)
@@ -16,14 +17,14 @@ fn check_waits_for_space(edit player: Player) {
 }
 
 test "the first game waits for space, whichever key closed the briefing" {
-  var player = Player.arriving(1)
+  var player = Player.paused(1)
   player.app.dialog = :briefing
   expect not player.press(each(" ", "\r", "\x1b", "?", "qn")).contains("│")
   check_waits_for_space(edit player)
 }
 
 test "a retry or a new coast waits for space too, even after a game in fast forward" {
-  var player = Player.arriving(1)
+  var player = Player.paused(1)
   expect player.press(" f").starts_with(" FAST")
   _ = player.finish()
   _ = player.press(each("", "\x1b"))
@@ -32,7 +33,7 @@ test "a retry or a new coast waits for space too, even after a game in fast forw
 }
 
 test "the call for orders doesn't return in a later pause, however soon that comes" {
-  var player = Player.arriving(1)
+  var player = Player.paused(1)
   _ = player.press(" ")
   _ = player.wait(each(0, 10))
   screen = player.press(" ")
@@ -40,7 +41,7 @@ test "the call for orders doesn't return in a later pause, however soon that com
 }
 
 test "the call for orders gives way to a refusal, until the next order" {
-  var player = Player.arriving(1)
+  var player = Player.paused(1)
   expect player.press("b").contains(prompt)
   refused = player.press("p")
   expect refused.contains("A pump needs a hose") and not refused.contains(prompt)
@@ -48,7 +49,7 @@ test "the call for orders gives way to a refusal, until the next order" {
 }
 
 test "after a game there's no forecast, and v, space and f do nothing" {
-  var player = Player.arriving(4)
+  var player = Player.paused(4)
   _ = (player.press("v"), player.finish())
   expect player.press("\x1b").contains("low ██████ high")
   (screen, before) = (player.frame().runs(), player.app)
@@ -60,7 +61,7 @@ test "after a game there's no forecast, and v, space and f do nothing" {
 }
 
 test "the forecast stays shown or hidden through a retry or a new coast" {
-  var player = Player.arriving(4)
+  var player = Player.paused(4)
   keys = each("", "v", "vv")
   _ = (player.press(keys), player.finish(), player.press(each("", "\x1b")))
   expect player.press(each("r", "n")).contains("Next ") == (keys == "v")
@@ -70,7 +71,7 @@ type Choices = List<u8> where it.size <= 20
 
 test "nothing moves before space is pressed on the map, whatever else is" (choices: Choices) {
   set_time_limit(120s)
-  var player = Player.arriving(1)
+  var player = Player.paused(1)
   player.app.dialog = :briefing
   start = player.app.game
   _ = player.frame()

@@ -1,7 +1,7 @@
 // What the briefing and the verdict say.
 import ./coast { Coast }
 import ./grid { tile_count }
-import ./player { Player }
+import ./test_helpers/player { Player }
 
 test "a lost harbor scores nothing, and a held one 1,000 and 100 for each home" {
   (seed, pumps, title, tally) = each(
@@ -11,14 +11,14 @@ test "a lost harbor scores nothing, and a held one 1,000 and 100 for each home" 
     (u32(15), 0, "THE HARBOR HOLDS", "Homes saved 23 of 36   Score 3300 "),
   )
 
-  var player = Player.arriving(seed)
+  var player = Player.paused(seed)
   for pump in 0..pumps { _ = player.press_at(15 + 3 * pump, 11, "hp") }
   screen = player.finish()
   expect screen.contains(title) and screen.contains(tally)
 }
 
 test "the briefing gives the rule for the score" {
-  var player = Player.new()
+  var player = Player.running()
   screen = player.press("?")
   expect screen.contains("A held harbor scores 1,000, plus 100 for each home ▟▙")
   expect screen.contains("A lost harbor scores 0.")
@@ -31,7 +31,7 @@ fn shows_keys_unbroken(screen: Str, seed: u32) -> Bool {
 }
 
 test "the verdict on the last coast keeps each key with its word" {
-  var player = Player.arriving(4_294_967_295)
+  var player = Player.paused(4_294_967_295)
   screen = player.finish()
   expect screen.contains("THE HARBOR IS LOST") and screen.contains("Homes standing 25 of 36")
   expect shows_keys_unbroken(screen, 4_294_967_295)
@@ -41,13 +41,13 @@ test "a verdict keeps each key with its word, however long the coast's number is
   // The sea is everywhere, and there's no eruption, so the game is over at once.
   coast = Coast { heights: List.filled(tile_count, -1000), docks: [0], homes: [], vents: [] }
   seed = u32(10.pow(each(0..10)))
-  var player = Player.on(coast, [], seed)
+  var player = Player.running_on(coast, [], seed)
   player.app.dialog = :verdict
   expect shows_keys_unbroken(player.press(""), seed)
 }
 
 test "the key that closes a dialog does only that" {
-  var player = Player.arriving(4)
+  var player = Player.paused(4)
   (is_over, opener, closer) = each(
     (false, "?", each(" ", "\r", "\x1b", "?")),
     (false, each("q", "?q"), each("n", "\x1b")),
@@ -68,7 +68,7 @@ test "the key that closes a dialog does only that" {
 }
 
 test "after a game, the briefing offers to go back, and Enter returns to the map" {
-  var player = Player.arriving(4)
+  var player = Player.paused(4)
   _ = player.finish()
   map = player.press("\x1b")
   briefing = player.press("?")
@@ -83,7 +83,7 @@ fn last_words(screen: Str) -> Text {
 }
 
 test "whenever ? opens the briefing, it ends with the way back, and Enter takes it" {
-  var player = Player.arriving(4)
+  var player = Player.paused(4)
   player.app.dialog = :briefing
   _ = player.press(each("\r", "?"))
 

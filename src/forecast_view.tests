@@ -2,8 +2,8 @@
 import random
 
 import ./grid { Tile, column_of, row_of, tile_at, tile_count }
-import ./player { Player }
-import ./screen { Glyph, glyphs, shade_of }
+import ./test_helpers/player { Player }
+import ./test_helpers/screen { Glyph, glyphs, shade_of }
 
 // The map with the forecast hidden and shown. At 80 by 24, a tile is two characters.
 data Look { hidden: List<List<Glyph>>, shown: List<List<Glyph>> }
@@ -47,7 +47,7 @@ fn Look.standing_out(self) -> List<Tile> {
 }
 
 test "nothing is marked until v is pressed, and another v takes the marks away" {
-  var player = Player.arriving(1)
+  var player = Player.paused(1)
   first = player.frame()
   expect not first.text().contains("◇") and not first.text().contains("◆")
   expect player.press("v").contains("◇")
@@ -56,7 +56,7 @@ test "nothing is marked until v is pressed, and another v takes the marks away" 
 }
 
 test "the tiles that lava will reach are marked, on land and at sea, and the nearest as urgent" {
-  var player = Player.arriving(1)
+  var player = Player.paused(1)
   seen = look(edit player)
   expect seen.marks().size == 63 and seen.marks().count(mark => mark == :urgent) == 19
   expect seen.mark_on(tile_at(21, 9)) == :later and seen.mark_on(tile_at(22, 15)) == :later
@@ -64,7 +64,7 @@ test "the tiles that lava will reach are marked, on land and at sea, and the nea
 }
 
 test "a surge's marks appear when its tremors begin" {
-  var player = Player.arriving(1)
+  var player = Player.paused(1)
   for (tick, count) in [(399, 0), (400, 40)] {
     _ = player.play_to(tick)
     expect look(edit player).marks().size == count
@@ -72,7 +72,7 @@ test "a surge's marks appear when its tremors begin" {
 }
 
 test "a mark turns urgent 10 seconds before the lava comes, and stays if that hardens and more follows" {
-  var player = Player.arriving(1)
+  var player = Player.paused(1)
   _ = player.press_at(23, 9, "hp")
   for (tick, mark) in [(144, Mark.later), (145, :urgent), (244, :urgent)] {
     _ = player.play_to(tick)
@@ -90,7 +90,7 @@ test "a mark turns urgent 10 seconds before the lava comes, and stays if that ha
 }
 
 test "a tile with molten lava on it has no mark" {
-  var player = Player.arriving(1)
+  var player = Player.paused(1)
   _ = player.play_to(200)
   seen = look(edit player)
   expect player.app.game.land.cells[tile_at(22, 8)].lava > 0
@@ -100,14 +100,14 @@ test "a tile with molten lava on it has no mark" {
 }
 
 test "the homes that will burn stand out, and no others" {
-  var player = Player.arriving(1)
+  var player = Player.paused(1)
   expect look(edit player).standing_out() == [tile_at(21, 9), tile_at(21, 10)]
   _ = player.press_at(23, 9, "hp")
   expect look(edit player).standing_out().has(tile_at(21, 10))
 }
 
 test "a nozzle stands out until a pump will save its hose" {
-  var player = Player.arriving(1)
+  var player = Player.paused(1)
   _ = player.press_at(20, 9, "h")
   expect look(edit player).standing_out() == [tile_at(20, 9), tile_at(21, 9), tile_at(21, 10)]
   _ = player.press("p")
@@ -117,7 +117,7 @@ test "a nozzle stands out until a pump will save its hose" {
 }
 
 test "a barrier site stands out only if lava will get there before it's built" {
-  var player = Player.arriving(1)
+  var player = Player.paused(1)
   (west, east) = (tile_at(21, 8), tile_at(22, 8))
   _ = (player.press_at(21, 8, "b"), player.press_at(22, 8, "b"))
   late = look(edit player).standing_out()
@@ -134,14 +134,14 @@ test "a barrier site stands out only if lava will get there before it's built" {
 }
 
 test "a site to be leveled stands out only if lava will get there first" {
-  var late = Player.arriving(1)
+  var late = Player.paused(1)
   _ = (late.press_at(22, 8, "b"), late.play_to(120))
   expect not look(edit late).standing_out().has(tile_at(22, 8))
   _ = late.press("x")
   expect look(edit late).standing_out().has(tile_at(22, 8))
   check_screen(edit late)
 
-  var timely = Player.arriving(25)
+  var timely = Player.paused(25)
   _ = (timely.press_at(20, 7, "bb"), timely.play_to(410), timely.press("x"))
   seen = look(edit timely)
   expect not seen.standing_out().has(tile_at(20, 7)) and seen.mark_on(tile_at(20, 7)) == :later
@@ -164,7 +164,7 @@ fn look_from_afar(edit player: Player) -> Look {
 }
 
 test "a nozzle shows beside a site that will be built, and only it stands out if it will be cut" {
-  var player = Player.arriving(1)
+  var player = Player.paused(1)
   _ = player.press_at(20, 9, "hb")
   expect look_from_afar(edit player).sign_on(tile_at(20, 9)) == ("H1", [true, false])
   _ = player.press_at(20, 9, "p")
@@ -172,7 +172,7 @@ test "a nozzle shows beside a site that will be built, and only it stands out if
 }
 
 test "a nozzle and a site both stand out if both will be lost, and the bulldozer is still drawn" {
-  var player = Player.arriving(1)
+  var player = Player.paused(1)
   _ = (player.press_at(21, 8, "b"), player.press_at(22, 8, "hb"))
   seen = look_from_afar(edit player)
   expect seen.sign_on(tile_at(22, 8)) == ("H1", [true, true])
@@ -180,7 +180,7 @@ test "a nozzle and a site both stand out if both will be lost, and the bulldozer
 }
 
 test "there are no marks after a game" {
-  var player = Player.arriving(4)
+  var player = Player.paused(4)
   _ = (player.finish(), player.press("\x1b"))
   map = player.frame().runs()
   player.app.wants_forecast = true
@@ -220,7 +220,7 @@ fn check_screen(edit player: Player) {
 
 test "in a busy game, every mark shows, and hides nothing that matters" (seed: u32) {
   set_time_limit(120s)
-  var player = Player.arriving(seed), rng = random.new(seed)
+  var player = Player.paused(seed), rng = random.new(seed)
   middle = column_of(player.app.game.eruption.surges[0].vent)
   while player.app.game.outcome() is none {
     for keys in ["bb", "hp", "h"] {
@@ -257,7 +257,7 @@ fn check_signs(edit player: Player) {
 
 test "whatever orders share a tile, each shows, with its own fate" (seed: u32) {
   set_time_limit(120s)
-  var player = Player.arriving(seed), rng = random.new(seed)
+  var player = Player.paused(seed), rng = random.new(seed)
   middle = column_of(player.app.game.eruption.surges[0].vent)
   places = List.filled_by(4, _ => (middle + rng.between(-4, 4), rng.between(7, 12)))
   for _ in 0..4 {
@@ -274,7 +274,7 @@ test "whatever orders share a tile, each shows, with its own fate" (seed: u32) {
 test "marks are drawn on their tiles, whether the map is stretched or scrolled" {
   // The frame's size, and where the second character of the water at (22, 15) is in it.
   (size, column, row) = each(((160, 44), 90, 32), ((30, 12), 15, 5))
-  var player = Player.new(size)
+  var player = Player.running(size)
   _ = player.press_at(22, 15, "v")
   line = glyphs(player.frame())[row][column - 2..=column + 1].map(glyph => glyph.char)
   expect line == ['[', '▀', '◇', ']']

@@ -1,55 +1,48 @@
 // Leveling a barrier, as a player sees it. Times are in ticks, at ten to the second.
-import ./player { Player }
-
-// The description of the cursor's tile, without what's beside it.
-fn ground(screen: Str) -> Text { screen.lines()[21].trim().cut_text("  ").0 }
-
-// What the line for the crews says, from the bulldozer's count on.
-fn work(screen: Str) -> Text {
-  (screen.lines()[22].cut_text("To build ").1 else panic("the count isn't shown")).trim()
-}
+import ./test_helpers/player { Player }
+import ./test_helpers/screen { Line, description, work }
 
 test "x levels a barrier of 9 m in 6 seconds, and then it can be built again" {
-  var player = Player.arriving(1)
-  expect ground(player.press_at(10, 5, "bbb")) == "Height 13.5 m"
-  expect ground(player.play_to(180)) == "Height 22.5 m, barrier 9.0 m"
+  var player = Player.paused(1)
+  expect description(player.press_at(10, 5, "bbb")) == "Height 13.5 m"
+  expect description(player.play_to(180)) == "Height 22.5 m, barrier 9.0 m"
   expect work(player.press("x")) == "1"
-  expect ground(player.play_to(239)) == "Height 22.5 m, barrier 9.0 m"
+  expect description(player.play_to(239)) == "Height 22.5 m, barrier 9.0 m"
 
   leveled = player.play_to(240)
-  expect ground(leveled) == "Height 13.5 m" and work(leveled) == "0"
+  expect description(leveled) == "Height 13.5 m" and work(leveled) == "0"
   expect work(player.press("x")) == "0  There's no hose or order there."
   expect work(player.press("bbb")) == "3"
   expect work(player.press("b")) == "3  A barrier can't go any higher."
 }
 
 test "leveling waits its turn, and leaves the next barrier alone" {
-  var player = Player.arriving(1)
+  var player = Player.paused(1)
   _ = (player.press_at(10, 5, "b"), player.play_to(60), player.press_at(11, 5, "b"))
   expect work(player.press_at(10, 5, "x")) == "2"
   _ = player.play_to(120)
-  expect ground(player.press_at(11, 5, "")) == "Height 16.7 m, barrier 3.0 m"
+  expect description(player.press_at(11, 5, "")) == "Height 16.7 m, barrier 3.0 m"
 
   _ = player.press_at(10, 5, "")
-  expect ground(player.play_to(179)) == "Height 16.5 m, barrier 3.0 m"
-  expect ground(player.play_to(180)) == "Height 13.5 m"
-  expect ground(player.press_at(11, 5, "")) == "Height 16.7 m, barrier 3.0 m"
+  expect description(player.play_to(179)) == "Height 16.5 m, barrier 3.0 m"
+  expect description(player.play_to(180)) == "Height 13.5 m"
+  expect description(player.press_at(11, 5, "")) == "Height 16.7 m, barrier 3.0 m"
 }
 
 test "b is refused where a barrier is coming down, and x cancels that and loses the work" {
-  var player = Player.arriving(1)
+  var player = Player.paused(1)
   _ = (player.press_at(10, 5, "b"), player.play_to(60), player.press("x"), player.play_to(110))
   expect work(player.press("b")) == "1  That barrier is coming down."
   expect work(player.press("x")) == "0"
-  expect ground(player.play_to(200)) == "Height 16.5 m, barrier 3.0 m"
+  expect description(player.play_to(200)) == "Height 16.5 m, barrier 3.0 m"
 
   _ = player.press("x")
-  expect ground(player.play_to(259)) == "Height 16.5 m, barrier 3.0 m"
-  expect ground(player.play_to(260)) == "Height 13.5 m"
+  expect description(player.play_to(259)) == "Height 16.5 m, barrier 3.0 m"
+  expect description(player.play_to(260)) == "Height 13.5 m"
 }
 
 test "x cancels an order, then takes up the hose, and then orders leveling, all in a pause" {
-  var player = Player.arriving(1)
+  var player = Player.paused(1)
   _ = (player.press_at(10, 5, "b"), player.play_to(60))
   expect player.press("hb").contains("Hose 16  To build 1")
   expect player.press("x").contains("Hose 16  To build 0")
@@ -57,51 +50,51 @@ test "x cancels an order, then takes up the hose, and then orders leveling, all 
   expect player.press("x").contains("Hose 24  To build 1")
 
   later = player.wait(70)
-  expect ground(later) == "Height 16.5 m, barrier 3.0 m" and work(later) == "1"
+  expect description(later) == "Height 16.5 m, barrier 3.0 m" and work(later) == "1"
 }
 
 test "a leveling that lava reaches first is dropped, and can't be ordered again" {
-  var player = Player.arriving(1)
+  var player = Player.paused(1)
   _ = (player.press_at(22, 8, "vb"), player.play_to(120))
-  expect ground(player.press("x")).ends_with(", lava in 4s")
+  expect description(player.press("x")).ends_with(", lava in 4s")
   expect work(player.play_to(155)) == "0  Lava has overrun a barrier site."
   _ = player.play_to(170)
   expect work(player.press("x")) == "0  No crew can work on molten lava."
 }
 
 test "a film of lava has a thickness, and once it has buried a barrier, x says so" {
-  var player = Player.arriving(1)
+  var player = Player.paused(1)
   _ = player.press_at(23, 11, "bb")
-  expect ground(player.play_to(829)) == "Height 8.8 m, lava <0.1 m at 817°C"
+  expect description(player.play_to(829)) == "Height 8.8 m, lava <0.1 m at 817°C"
   expect work(player.press("x")) == "0  No crew can work on molten lava."
 
-  expect ground(player.play_to(900)) == "Height 8.9 m, new rock <0.1 m"
+  expect description(player.play_to(900)) == "Height 8.9 m, new rock <0.1 m"
   expect work(player.press("x")) == "0  Lava has hardened over that barrier."
   expect work(player.press("b")) == "1"
 }
 
 test "x finds nothing on rock that has buried no barrier" {
-  var player = Player.arriving(1)
+  var player = Player.paused(1)
   _ = player.press_at(22, 8, "")
-  expect ground(player.play_to(900)) == "Height 12.7 m, new rock 5.9 m"
+  expect description(player.play_to(900)) == "Height 12.7 m, new rock 5.9 m"
   expect work(player.press("x")) == "0  There's no hose or order there."
 }
 
 test "the forecast counts on a leveling at once, and the homes that it spares do stand" {
-  var player = Player.arriving(25)
+  var player = Player.paused(25)
   _ = player.press_at(20, 7, "vbb")
   before = player.play_to(410)
-  expect ground(before) == "Height 16.3 m, barrier 6.0 m"
+  expect description(before) == "Height 16.3 m, barrier 6.0 m"
   expect before.contains("Next 59s: 11 homes burn")
 
   after = player.press("x")
   expect after.starts_with(" PAUSED") and after.contains("Next 59s: 8 homes burn")
-  expect ground(after).ends_with(", lava in 15s")
-  expect player.play_to(1000).lines()[0].contains("Homes 28/36")
+  expect description(after).ends_with(", lava in 15s")
+  expect Line.headline.of(player.play_to(1000)).contains("Homes 28/36")
 }
 
 test "the briefing says that x levels a barrier" {
-  var player = Player.arriving(1)
+  var player = Player.paused(1)
   briefing = player.press("?")
   expect briefing.contains("x             cancel orders, take up a hose, or level a barrier")
 }

@@ -2,8 +2,8 @@
 import ./coast { Coast }
 import ./eruption { Surge }
 import ./grid { row_of, tile_at, tile_count }
-import ./player { Player }
-import ./screen { glyphs, places_of }
+import ./test_helpers/player { Player }
+import ./test_helpers/screen { glyphs, places_of }
 
 const vents = [tile_at(10, 3), tile_at(30, 5), tile_at(4, 9)]
 
@@ -22,12 +22,7 @@ fn plain() -> Player {
     Surge { number: index + 1, vent: vents[index % 3], start, end: start + 20, rate: 400 }
   })
 
-  Player.on(coast, surges)
-}
-
-fn frame_at(edit player: Player, tick: Int) -> Frame {
-  while player.app.game.tick < tick { player.app.beat() }
-  player.frame()
+  Player.running_on(coast, surges)
 }
 
 test "the vent that flashes before each surge is the one that then erupts" {
@@ -35,70 +30,72 @@ test "the vent that flashes before each surge is the one that then erupts" {
   for index, (column, row) in [(10, 3), (30, 5), (4, 9), (10, 3)] {
     start = 50 + 200 * index
     for tick in [max(start - 120, 0), start - 1] {
-      frame = frame_at(edit player, tick)
-      expect places_of(frame, "(!!)") == [(2 * column - 1, row + 1)]
-      expect frame.text().contains("Tremors! Surge {index + 1} of 4 in {(start - tick + 9) / 10}s")
+      screen = player.play_to(tick)
+      expect places_of(screen, "(!!)") == [(2 * column - 1, row + 1)]
+      expect screen.contains("Tremors! Surge {index + 1} of 4 in {(start - tick + 9) / 10}s")
     }
 
-    erupting = frame_at(edit player, start + 1)
+    erupting = player.play_to(start + 1)
     expect player.app.game.land.cells[tile_at(column, row)].heat > 9800
     expect places_of(erupting, "(!!)").is_empty()
     expect sparks.flat_map(spark => places_of(erupting, spark)) == [(2 * column, row)]
-    expect erupting.text().contains("Surge {index + 1} of 4, 2s to go")
+    expect erupting.contains("Surge {index + 1} of 4, 2s to go")
   }
 }
 
 test "no vent flashes or throws sparks between surges, or after the last" {
   var player = plain()
   (tick, forecast) = each((129, "The fissure is quiet"), (670, "The last lava is cooling"))
-  frame = frame_at(edit player, tick)
-  expect frame.text().contains(forecast)
-  expect places_of(frame, "/\\") == [(20, 4), (60, 6), (8, 10)]
-  expect sparks.all(spark => places_of(frame, spark).is_empty())
+  screen = player.play_to(tick)
+  expect screen.contains(forecast)
+  expect places_of(screen, "/\\") == [(20, 4), (60, 6), (8, 10)]
+  expect sparks.all(spark => places_of(screen, spark).is_empty())
 }
 
 test "the warning does flash" {
   var player = plain()
-  is_lit = [0, 4, 8].map(tick => glyphs(frame_at(edit player, tick))[4][20].style.reverse)
-  expect is_lit == [true, false, true]
+  for (tick, is_lit) in [(0, true), (4, false), (8, true)] {
+    _ = player.play_to(tick)
+    expect glyphs(player.frame())[4][20].style.reverse == is_lit
+  }
 }
 
 test "homes and docks are drawn on their tiles, and a home that burns turns to ash" {
   var player = plain()
-  before = player.frame()
-  expect places_of(before, "▟▙").has((50, 13)) and before.text().contains("Homes 2/2")
+  before = player.press("")
+  expect places_of(before, "▟▙").has((50, 13)) and before.contains("Homes 2/2")
   expect places_of(before, "◥◤") == [(10, 16)] and places_of(before, "╥╥") == [(16, 16)]
 
-  after = frame_at(edit player, 70)
+  after = player.play_to(70)
   expect places_of(after, "▟▙") == [(50, 13)] and places_of(after, "××") == [(22, 4)]
-  expect after.text().contains("Homes 1/2") and after.text().contains("Lava has taken a home.")
+  expect after.contains("Homes 1/2") and after.contains("Lava has taken a home.")
 }
 
 test "the cursor, a barrier site and a hose are drawn on the tiles that the orders went to" {
   var player = plain()
   _ = player.press("bdbbSshp")
-  frame = frame_at(edit player, 20)
+  screen = player.play_to(20)
   expect player.app.game.bulldozer.sites() == [tile_at(20, 6), tile_at(21, 6), tile_at(21, 6)]
-  expect places_of(frame, "▚1+2") == [(40, 7)]
+  expect places_of(screen, "▚1+2") == [(40, 7)]
   expect player.app.game.hoses.lines[0].nozzle() == tile_at(21, 12)
-  expect places_of(frame, "[P●]") == [(41, 13)] and places_of(frame, "┃") == [(42, 14), (42, 15)]
+  expect places_of(screen, "[P●]") == [(41, 13)] and places_of(screen, "┃") == [(42, 14), (42, 15)]
 }
 
 test "a site to be leveled has arrows, both while it waits and under the bulldozer" {
   var player = plain()
   _ = (player.press("b"), player.play_to(60), player.press("ddbaaxW"))
-  expect places_of(player.frame(), "↓↓▀▀▚1") == [(40, 7)]
+  expect places_of(player.press(""), "↓↓▀▀▚1") == [(40, 7)]
   _ = player.play_to(120)
-  expect places_of(player.frame(), "▚↓") == [(40, 7)]
+  expect places_of(player.press(""), "▚↓") == [(40, 7)]
   expect not player.play_to(180).contains("↓")
 }
 
 test "a nozzle shows beside the arrow of a site to be leveled, in place of the bulldozer" {
   var player = plain()
   _ = (player.press("b"), player.play_to(60), player.press("xhW"))
-  expect places_of(player.frame(), "H↓") == [(40, 7)] and not player.press("").contains("▚")
+  expect places_of(player.press(""), "H↓") == [(40, 7)] and not player.press("").contains("▚")
   _ = player.play_to(120)
-  expect places_of(player.frame(), "H○") == [(40, 7)]
+  expect places_of(player.press(""), "H○") == [(40, 7)]
 }
 
 test "a leveled tile is drawn just as if nothing had been built there" {
@@ -111,20 +108,20 @@ test "a leveled tile is drawn just as if nothing had been built there" {
 test "spray is drawn only while a hose sprays, and only within its reach" {
   var player = plain()
   _ = player.press("Sshp")
-  expect drops(frame_at(edit player, 14)).is_empty()
-  falling = drops(frame_at(edit player, 15))
+  expect drops(player.play_to(14)).is_empty()
+  falling = drops(player.play_to(15))
   expect falling.size > 12
     and falling.all(((column, row)) => 36 <= column <= 45 and 11 <= row <= 15)
   _ = player.press("p")
-  expect drops(player.frame()).is_empty()
+  expect drops(player.press("")).is_empty()
 }
 
-fn drops(frame: Frame) -> List<(Int, Int)> { places_of(frame, "' ") + places_of(frame, " ,") }
+fn drops(screen: Str) -> List<(Int, Int)> { places_of(screen, "' ") + places_of(screen, " ,") }
 
 test "a hose that isn't spraying shows its reach while the cursor is on its nozzle" {
   var player = plain()
   _ = player.press("Ssh")
-  dots = places_of(frame_at(edit player, 15), "·")
+  dots = places_of(player.play_to(15), "·")
   expect [(40, 11), (36, 13), (44, 13), (38, 15)].all(place => dots.has(place))
   expect not player.press("W").contains("·")
 }
@@ -132,24 +129,24 @@ test "a hose that isn't spraying shows its reach while the cursor is on its nozz
 test "hose that's still to be laid is dashed, right through the dots of its reach" {
   var player = plain()
   _ = player.press("Sh")
-  ordered = player.frame()
+  ordered = player.press("")
   expect places_of(ordered, "╎") == [(40, 13), (40, 14), (40, 15)]
   expect places_of(ordered, "·").has((42, 13))
-  expect places_of(frame_at(edit player, 10), "╎") == [(40, 13), (40, 14)]
-  expect places_of(frame_at(edit player, 20), "╎").is_empty()
+  expect places_of(player.play_to(10), "╎") == [(40, 13), (40, 14)]
+  expect places_of(player.play_to(20), "╎").is_empty()
 }
 
 test "the dashes run across the map where the hose will" {
-  var player = Player.arriving(1)
+  var player = Player.paused(1)
   expect player.press_at(30, 7, "h").contains("[H○]╌")
 }
 
 test "spray turns to steam where it meets lava" {
   var player = plain()
   _ = player.press("DDshp")
-  expect not frame_at(edit player, 249).text().contains("▒")
-  frame = frame_at(edit player, 255)
-  expect places_of(frame, "▒░").has((60, 7)) or places_of(frame, "░▒").has((60, 7))
+  expect not player.play_to(249).contains("▒")
+  screen = player.play_to(255)
+  expect places_of(screen, "▒░").has((60, 7)) or places_of(screen, "░▒").has((60, 7))
 }
 
 test "the verdict counts the homes that are left, and clears the last news" {

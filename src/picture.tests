@@ -1,7 +1,7 @@
 // These read the colors that end up in the frame, and never ask the palette what they should be.
 import ./cell { Heat }
 import ./grid { tile_at }
-import ./screen { Shade, brightens, glyphs, shade_of }
+import ./test_helpers/screen { Shade, brightens, glyphs, shade_of }
 
 const no_spray = List.filled(tile_count, u8(0))
 

@@ -6,8 +6,8 @@ import ./grid { Tile, column_of, columns, row_of, rows, tile_count }
 import ./land { Land }
 import ./palette { rgb }
 import ./picture { Picture }
-import ./player { Player }
-import ./screen { Glyph, glyphs, shade_of }
+import ./test_helpers/player { Player }
+import ./test_helpers/screen { Glyph, glyphs, shade_of }
 
 // Rock has a tinge of blue too, but less than this.
 fn looks_wet(glyph: Glyph, is_upper: Bool) -> Bool {
@@ -83,7 +83,7 @@ const sizes = [(80, 24), (81, 25), (100, 30), (120, 40), (160, 44), (240, 64)]
 
 test "a channel that rock has sealed at a corner is drawn shut" {
   seed = u32(each(13, 14, 16, 19, 22))
-  var player = Player.arriving(seed)
+  var player = Player.paused(seed)
   expect player.finish().contains("Channel SEALED")
   if seed == 13 { expect player.app.game.tick == 915 }
   _ = player.press("\x1b")
@@ -91,7 +91,7 @@ test "a channel that rock has sealed at a corner is drawn shut" {
 }
 
 test "a harbor that's held is drawn open" {
-  var player = Player.arriving(15)
+  var player = Player.paused(15)
   expect player.finish().contains("Harbor held. Score 3300")
   _ = player.press("\x1b")
   expect sizes.filter(size => not looks_open(edit player, size)) == []
@@ -163,7 +163,7 @@ test "all through a busy game, blue leads from the docks to the sea just while t
   seed: u32,
 ) {
   set_time_limit(120s)
-  var player = Player.arriving(seed), rng = random.new(seed)
+  var player = Player.paused(seed), rng = random.new(seed)
   middle = column_of(player.app.game.eruption.surges[0].vent)
   _ = player.press("v")
   while player.app.game.outcome() is none {

@@ -3,8 +3,8 @@ import extra/tui { Color }
 import ./coast { Coast }
 import ./eruption { Surge }
 import ./grid { tile_at, tile_count }
-import ./player { Player }
-import ./screen { glyphs, places_of }
+import ./test_helpers/player { Player }
+import ./test_helpers/screen { Line, description, glyphs, places_of }
 
 // The only water, from the dock to the edge of the map. It's 2 m deep, between high banks.
 const channel = [tile_at(20, 17), tile_at(20, 18), tile_at(20, 19)]
@@ -22,7 +22,10 @@ fn channel_with(lava: Size, later: [Surge] = []) -> Player {
     vents: [channel[1]],
   }
 
-  Player.on(coast, [Surge { number: 1, vent: channel[1], start: 10, end: 11, rate: lava }] + later)
+  Player.running_on(
+    coast,
+    [Surge { number: 1, vent: channel[1], start: 10, end: 11, rate: lava }] + later,
+  )
 }
 
 // What the headline should say, going only by the heights in the channel, and by when lava lands.
@@ -45,12 +48,12 @@ test "the headline follows the channel as it's blocked, and then drains or is se
     if reports.last() != word {
       reports.push(word)
       frame = player.frame()
-      [(column, 0)] = places_of(frame, "{word} ") else panic("not {word}: {frame.text()}")
+      [(column, 0)] = places_of(frame.text(), "{word} ") else panic("not {word}: {frame.text()}")
       expect glyphs(frame)[0][column].style.color == color
     }
 
-    if not player.app.is_running() { break }
-    player.app.beat()
+    if player.app.game.outcome() is not none { break }
+    _ = player.play_until(game => truth_about(game).0 != word)
   }
 
   expect reports == ["Closing in 2s", "Closing in 1s", "Channel BLOCKED", ending]
@@ -66,7 +69,7 @@ test "a channel that has opened again warns of its next closing, but not while i
 }
 
 test "the headline warns of a closing once its tremors begin, and heeds an order at once" {
-  var player = Player.arriving(4)
+  var player = Player.paused(4)
   expect player.play_to(369).contains("Channel open")
   expect player.play_to(370).contains("Closing in 49s")
   expect player.press_at(14, 11, "hp").contains("Channel open")
@@ -84,8 +87,7 @@ test "the boat sails only while the channel is open" {
 
 test "the verdict on a held harbor says so, and gives the full score" {
   var player = channel_with(4500)
-  while player.app.is_running() { player.app.beat() }
-  screen = player.press("")
+  screen = player.finish()
   expect screen.contains("THE HARBOR HOLDS") and screen.contains("the boats put out to sea")
   expect not screen.contains("LOST") and not screen.contains("No open water")
   expect screen.contains("Homes saved 2 of 2   Score 1200 ")
@@ -94,8 +96,7 @@ test "the verdict on a held harbor says so, and gives the full score" {
 
 test "the verdict on a lost harbor says so, and gives no score" {
   var player = channel_with(9000)
-  while player.app.is_running() { player.app.beat() }
-  screen = player.press("")
+  screen = player.finish()
   expect screen.contains("THE HARBOR IS LOST") and screen.contains("No open water leads")
   expect not screen.contains("HOLDS") and not screen.contains("put out to sea")
   expect screen.contains("Homes standing 2 of 2   Score 0 ") and not screen.contains("saved")
@@ -103,8 +104,7 @@ test "the verdict on a lost harbor says so, and gives no score" {
 
 test "there's no verdict while the last lava is cooling, whether the channel is open or blocked" {
   var player = channel_with(each(4500, 9000))
-  for _ in 0..50 { player.app.beat() }
-  screen = player.press("")
+  screen = player.play_to(50)
   expect screen.contains("The last lava is cooling") and not screen.contains("THE HARBOR")
 }
 
@@ -140,20 +140,19 @@ test "a retry or a new coast is offered only once the game is over" {
   expect playing.contains("b barrier") and not playing.contains("retry")
   expect player.app.game == channel_with(0).app.game
 
-  _ = player.press(" ")
-  while player.app.is_running() { player.app.beat() }
+  _ = player.finish()
   over = player.press("\x1b")
   expect over.contains("r retry  n new coast") and not over.contains("b barrier")
 }
 
 test "the score stays in the headline after the verdict is closed, and Enter opens it again" {
   (seed, result) = each((u32(4), "Harbor lost. Score 0 "), (u32(15), "Harbor held. Score 3300 "))
-  var player = Player.arriving(seed)
+  var player = Player.paused(seed)
   verdict = player.finish()
   map = player.press("\x1b")
-  expect map.lines()[0].contains(result) and not map.contains("THE HARBOR")
+  expect Line.headline.of(map).contains(result) and not map.contains("THE HARBOR")
   expect not map.contains("Tremors!") and not map.contains("(!!)")
-  expect map.lines()[23].contains("enter verdict")
+  expect Line.keys.of(map).contains("enter verdict")
   expect player.press("\r") == verdict
 }
 
@@ -172,7 +171,7 @@ test "however a game ends, the map gives its result and warns of nothing" (
   map = player.press("\x1b")
 
   // The result is all that stands between the seismograph and the report on the channel.
-  news = map.lines()[0].cut_text("Channel").0.char_list()[20..]
+  news = Line.headline.of(map).cut_text("Channel").0.char_list()[20..]
   expect news == result.pad_end(news.size).char_list()
   expect not map.contains("(!!)")
   expect player.press("\r") == verdict
@@ -181,12 +180,11 @@ test "however a game ends, the map gives its result and warns of nothing" (
 // Runs the game until a hose is lost, and returns the line that has the news.
 fn news_of_lost_hose(edit player: Player) -> Text {
   count = player.app.game.hoses.lines.size
-  while player.app.is_running() and player.app.game.hoses.lines.size == count { player.app.beat() }
-  player.press("").lines()[22]
+  Line.crews.of(player.play_until(game => game.hoses.lines.size != count))
 }
 
 test "a hose that's lost with no pump on it brings no word of a pump" {
-  var player = Player.arriving(1)
+  var player = Player.paused(1)
   _ = player.press_at(22, 11, "h ")
   expect news_of_lost_hose(edit player).ends_with("  A hose is lost.")
   expect 230 <= player.app.game.tick <= 250
@@ -214,7 +212,7 @@ const pump_news = "A hose is lost. Its pump is free."
 
 // Lava frees one of these pumps at 108.5 seconds, while it's running through the town.
 fn pumps_by_the_town() -> Player {
-  var player = Player.arriving(62)
+  var player = Player.paused(62)
   for column in [18, 15, 21] { _ = player.press_at(column, 11, "hp") }
   player
 }
@@ -238,32 +236,27 @@ test "at the fast speed, those are 4 real seconds" {
   expect not player.play_to(1260).contains(pump_news) and player.app.game.tick == 1260
 }
 
-// The description of this tile, without the summary that's beside it.
-fn description_at(edit player: Player, column: Int, row: Int) -> Text {
-  player.press_at(column, row, "").lines()[21].cut_text("  ").0
-}
-
 test "v puts a summary in place of the key to the colors, and says when lava will come" {
-  var player = Player.arriving(1)
+  var player = Player.paused(1)
   hidden = player.press_at(21, 9, "")
   expect hidden.contains("low ██████ high") and not hidden.contains("lava in")
 
   shown = player.press("v")
-  expect shown.lines()[21].ends_with("  Next 52s: 2 homes burn") and not shown.contains("low █")
-  expect shown.starts_with(" PAUSED") and shown.lines()[0].contains("Channel open")
-  expect description_at(edit player, 21, 9).ends_with(" m, lava in 17s")
-  expect description_at(edit player, 21, 10).ends_with(" m, lava in 20s")
-  expect description_at(edit player, 22, 15).ends_with(" m deep, lava in 30s")
-  expect description_at(edit player, 18, 9).ends_with(" m")
+  expect Line.survey.of(shown).ends_with("  Next 52s: 2 homes burn") and not shown.contains("low █")
+  expect shown.starts_with(" PAUSED") and Line.headline.of(shown).contains("Channel open")
+  expect description(player.press_at(21, 9, "")).ends_with(" m, lava in 17s")
+  expect description(player.press_at(21, 10, "")).ends_with(" m, lava in 20s")
+  expect description(player.press_at(22, 15, "")).ends_with(" m deep, lava in 30s")
+  expect description(player.press_at(18, 9, "")).ends_with(" m")
 
   expect player.play_to(100).contains("Next 42s: 2 homes burn")
-  expect description_at(edit player, 21, 9).ends_with(", lava in 7s")
+  expect description(player.press_at(21, 9, "")).ends_with(", lava in 7s")
   again = player.press("v")
   expect again.contains("low ██████ high") and not again.contains("lava in")
 }
 
 test "the summary heeds each order at once, and the homes that it spares do stand" {
-  var player = Player.arriving(1)
+  var player = Player.paused(1)
   expect player.press_at(20, 9, "vh").contains("Next 52s: 2 homes burn")
   expect player.press("p").contains("Next 52s: 1 home burns")
   expect player.press_at(20, 8, "hp").contains("Next 52s: no home burns")
@@ -271,17 +264,17 @@ test "the summary heeds each order at once, and the homes that it spares do stan
 }
 
 test "the time for a barrier site counts on the bulldozer's order of work" {
-  var player = Player.arriving(1)
+  var player = Player.paused(1)
   _ = (player.press_at(21, 8, "vb"), player.press_at(22, 8, "b"))
-  expect description_at(edit player, 22, 8).ends_with(", lava in 10s")
+  expect description(player.press_at(22, 8, "")).ends_with(", lava in 10s")
   _ = (player.press_at(21, 8, "x"), player.press_at(22, 8, "xb"), player.press_at(21, 8, "b"))
-  expect description_at(edit player, 22, 8).ends_with(", lava in 16s")
+  expect description(player.press_at(22, 8, "")).ends_with(", lava in 16s")
 }
 
 test "lava that hardens as it arrives is foreseen too" {
-  var player = Player.arriving(1)
+  var player = Player.paused(1)
   _ = player.press_at(23, 9, "vhp")
-  expect description_at(edit player, 21, 10).ends_with(", lava in 25s")
+  expect description(player.press_at(21, 10, "")).ends_with(", lava in 25s")
 
   tile = tile_at(21, 10)
   for tick in [244, 245] {
@@ -293,16 +286,16 @@ test "lava that hardens as it arrives is foreseen too" {
 }
 
 test "the forecast takes in a surge at the moment that its tremors begin" {
-  var player = Player.arriving(1)
+  var player = Player.paused(1)
   _ = player.press_at(26, 5, "v")
   before = player.play_to(399)
   expect before.contains("Next 13s: no home burns") and not before.contains("lava in")
   expect player.play_to(400).contains("Next 58s: no home burns")
-  expect description_at(edit player, 26, 5).ends_with(", lava in 17s")
+  expect description(player.press_at(26, 5, "")).ends_with(", lava in 17s")
 }
 
 test "the summary gives a verdict that's in sight, until an order averts it" {
-  var player = Player.arriving(4)
+  var player = Player.paused(4)
   _ = player.play_to(370)
   expect player.press("v").contains("In 49s: harbor lost, score 0")
   expect player.press_at(14, 11, "hp").contains("Next 55s: no home burns")
@@ -311,7 +304,7 @@ test "the summary gives a verdict that's in sight, until an order averts it" {
 
 test "a game ends as foreseen, whether the forecast is shown all along, never, or on and off" {
   (first, later) = each(("v", ""), ("", ""), ("", "v"))
-  var player = Player.arriving(15), unwatched = Game.new(15)
+  var player = Player.paused(15), unwatched = Game.new(15)
   _ = player.press(first)
   for tick in [400, 1300, 2210] { _ = (player.play_to(tick), player.press(later)) }
   expect player.press("").contains("In 91s: harbor held, score 3300") == (first + later == "v")
@@ -322,8 +315,8 @@ test "a game ends as foreseen, whether the forecast is shown all along, never, o
 }
 
 test "the line of keys and the briefing give v, with nothing cut short" {
-  var player = Player.arriving(4_294_967_295)
-  expect player.press("").lines()[23].trim()
+  var player = Player.paused(4_294_967_295)
+  expect Line.keys.of(player.press("")).trim()
     == "b barrier  h hose  p pump  x remove  v forecast  space pause  f fast  ? help"
   briefing = player.press("?")
   expect briefing.contains("v             show or hide the forecast: lava ◆ within 10s, ◇ later")
@@ -346,11 +339,11 @@ test "the longest description fits beside the longest summary" {
     vents: [pit],
   }
 
-  var player = Player.on(coast, [
+  var player = Player.running_on(coast, [
     Surge { number: 1, vent: pit, start: 0, end: 1, rate: 12 * meter },
     Surge { number: 2, vent: pit, start: 1000, end: 1300, rate: 200 },
   ])
   _ = player.play_to(880)
-  line = player.press("v").lines()[21]
+  line = Line.survey.of(player.press("v"))
   expect line == " Height 22.0 m, new rock 12.0 m, lava in 13s   In 103s: harbor held, score 4600"
 }

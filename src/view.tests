@@ -1,18 +1,18 @@
 import ./cell { Cell }
 import ./grid { column_of, row_of, tile_at }
-import ./player { Player }
-import ./screen { Shade, brightens, glyphs, shade_of }
+import ./test_helpers/player { Player }
+import ./test_helpers/screen { Line, Shade, brightens, glyphs, shade_of }
 
 test "the map fills a terminal of any size" {
   (columns, rows) = each((80, 24), (131, 37), (50, 12))
-  var player = Player.new((columns, rows))
+  var player = Player.running((columns, rows))
   lines = player.press("").lines().map(line => Text(line))
   expect lines.size == rows
   expect lines[1..rows - 3].all(line => line.char_count() == columns and line.contains("▀"))
 }
 
 test "the map shows the town, the docks and the fissure" {
-  var player = Player.new()
+  var player = Player.running()
   screen = player.press("")
   expect screen.count("▟▙") == 36
 
@@ -39,8 +39,8 @@ fn bare_tiles(edit player: Player) -> List<(Cell, Shade)> {
 }
 
 test "in the middle of a game, the screen shows each tile's own height or heat" {
-  var player = Player.new((120, 34))
-  while player.app.game.tick < 700 { player.app.beat() }
+  var player = Player.running((120, 34))
+  _ = player.play_to(700)
   tiles = bare_tiles(edit player)
   expect tiles.size > 700
   for (cell, shade) in tiles {
@@ -73,9 +73,9 @@ fn all_outshine(
 }
 
 test "the key to the colors runs from low to high, and from cool to hot" {
-  var player = Player.new()
+  var player = Player.running()
   expect player.press("").contains("low ██████ high  cool ██████ hot")
-  swatches = glyphs(player.frame())[21]
+  swatches = glyphs(player.frame())[Line.survey.row]
     .filter(glyph => glyph.char == '█')
     .map(glyph => shade_of(glyph.style.color))
   expect brightens(swatches[..6]) and swatches[..6].all(shade => shade.green >= shade.red)
@@ -83,7 +83,7 @@ test "the key to the colors runs from low to high, and from cool to hot" {
 }
 
 test "arrows and letters move the cursor, and it stops at the edge" {
-  var player = Player.new()
+  var player = Player.running()
   _ = player.press("\x1b[C\x1b[Bdds")
   expect player.app.cursor == tile_at(23, 8)
   _ = player.press("A\x1b[1;2Aw")
@@ -93,12 +93,12 @@ test "arrows and letters move the cursor, and it stops at the edge" {
 }
 
 test "a small terminal scrolls to keep the cursor in sight" {
-  var player = Player.new((30, 10))
+  var player = Player.running((30, 10))
   expect player.press(each("WWAAAAAd", "SSSDDDDa")).contains("[▀▀]")
 }
 
 test "the game runs in real time, or four times as fast, until it's paused" {
-  var player = Player.new()
+  var player = Player.running()
   expect player.press("").contains("Tremors! Surge 1 of 6 in 5s")
   expect player.wait(10).contains("in 4s") and player.app.game.tick == 10
 
@@ -117,13 +117,13 @@ test "the game runs in real time, or four times as fast, until it's paused" {
 
 test "the clock keeps its pace with the forecast shown, across the start of new tremors" {
   (keys, beats) = each(("v ", 16), ("vf ", 4))
-  var player = Player.arriving(1)
+  var player = Player.paused(1)
   _ = (player.play_to(394), player.press(keys))
   expect player.wait(beats).contains("Next 57s") and player.app.game.tick == 410
 }
 
 test "barriers can be ordered in a pause, and are built once time runs" {
-  var player = Player.new()
+  var player = Player.running()
   expect player.press(" WAbsbbsbx").contains("To build 3")
   screen = player.wait(60)
   expect screen.contains("To build 3") and screen.contains("+2")
@@ -134,17 +134,15 @@ test "barriers can be ordered in a pause, and are built once time runs" {
 
 test "every order can be given in a pause, and does what it would while time runs" {
   keys = "bDSwhpddhx"
-  var paused = Player.new(), running = Player.new()
+  var paused = Player.running(), running = Player.running()
   expect paused.press(" {keys}").contains("Free pumps 2  Hose 20  To build 1")
   _ = running.press(keys)
   expect paused.app.is_paused and paused.app.game == running.app.game
 }
 
 test "nothing on the screen moves in a pause, with lava running and the crews at work" {
-  var player = Player.new()
-  _ = player.press("AbbbDDSwhp")
-  for _ in 0..150 { player.app.beat() }
-  _ = player.press(each(" ", "f "))
+  var player = Player.running()
+  _ = (player.press("AbbbDDSwhp"), player.play_to(150), player.press(each("", "f")))
   screen = player.frame().runs()
   game = player.app.game
   expect game.land.has_molten_lava() and game.hoses.spray().sum() > 0
@@ -158,14 +156,14 @@ test "nothing on the screen moves in a pause, with lava running and the crews at
 }
 
 test "a refused order says why, for a few seconds" {
-  var player = Player.new()
+  var player = Player.running()
   expect player.press("DDDDb").contains("dry land")
   expect player.wait(39).contains("dry land")
   expect not player.wait(1).contains("dry land")
 }
 
 test "a hose is laid to the cursor, and sprays when it has a pump" {
-  var player = Player.new()
+  var player = Player.running()
   expect player.press("p").contains("A pump needs a hose")
   screen = player.press("DSwh")
   expect screen.contains("[H○]") and screen.contains("Free pumps 3  Hose 20")
@@ -176,9 +174,9 @@ test "a hose is laid to the cursor, and sprays when it has a pump" {
 }
 
 test "two hoses that lava has driven back along one line can each have a pump" {
-  var player = Player.new()
+  var player = Player.running()
   _ = player.press("ddshpsshp")
-  for _ in 0..130 { player.app.beat() }
+  _ = player.play_to(130)
   expect player.app.game.hoses.lines.map(hose => hose.path.size < 7) == [true, true]
 
   expect player.press("\tp\tp").contains("Free pumps 3")
@@ -187,7 +185,7 @@ test "two hoses that lava has driven back along one line can each have a pump" {
 }
 
 test "Tab goes round the nozzles" {
-  var player = Player.new()
+  var player = Player.running()
   _ = player.press("\tShddhW")
   for column in [20, 22, 20] {
     _ = player.press("\t")
@@ -196,7 +194,7 @@ test "Tab goes round the nozzles" {
 }
 
 test "the briefing fits the screen, and holds the game and its keys" {
-  var player = Player.new()
+  var player = Player.running()
   screen = player.press("?b")
   expect screen.contains("A fissure has opened") and screen.contains("Press Enter to go back")
   _ = player.wait(3)
@@ -207,14 +205,14 @@ test "the briefing fits the screen, and holds the game and its keys" {
 }
 
 test "Enter does nothing on the map during a game" {
-  var player = Player.new()
+  var player = Player.running()
   screen = player.press(each("", " "))
   before = player.app
   expect player.press("\r") == screen and player.app == before and not screen.contains("enter")
 }
 
 test "q asks before it abandons a game" {
-  var player = Player.new()
+  var player = Player.running()
   expect player.press("q").contains("Leave the island?")
   expect not player.press("qn").contains("Leave the island?") and not player.session.has_quit()
   _ = player.press("qy")
@@ -222,9 +220,8 @@ test "q asks before it abandons a game" {
 }
 
 test "a game ends with a verdict, and then the map can be studied or another begun" {
-  var player = Player.new()
-  while player.app.is_running() { player.app.beat() }
-  screen = player.press("")
+  var player = Player.running()
+  screen = player.finish()
   expect screen.contains("THE HARBOR IS LOST")
     and screen.contains("Score {player.app.game.score()}")
 
@@ -243,11 +240,13 @@ type Choices = List<u8> where it.size <= 20
 
 test "no keys break the screen, whatever its size" (columns: Span, rows: Span, choices: Choices) {
   set_time_limit(120s)
-  var player = Player.new((columns, rows / 3))
+  var player = Player.running((columns, rows / 3))
   _ = player.press("ShpAhpbbdhp")
   for choice in choices {
     events = player.session.active_events()
     player.session.send_event(events[choice % events.size])
+
+    // `play_to` would press space, and undo a pause or a dialog that the event had led to.
     for _ in 0..10 { player.app.beat() }
     expect player.frame().columns == columns
   }

@@ -1,4 +1,4 @@
-// Reads a frame as a player would see it.
+// Reads the screen as a player would see it.
 import extra/tui { Color, Frame, Style }
 
 pub data Shade { red: Int, green: Int, blue: Int }
@@ -37,10 +37,10 @@ pub fn glyphs(frame: Frame) -> List<List<Glyph>> {
 }
 
 // Returns the column and row of each place where the text begins.
-pub fn places_of(frame: Frame, text: Str) -> List<(Int, Int)> {
+pub fn places_of(screen: Str, text: Str) -> List<(Int, Int)> {
   wanted = text.char_list()
   var places = List<(Int, Int)>()
-  for row, line in frame.text().lines() {
+  for row, line in screen.lines() {
     chars = line.char_list()
     for column in 0..chars.size {
       if chars[column..].first_items(wanted.size) == wanted { places.push((column, row)) }
@@ -48,4 +48,23 @@ pub fn places_of(frame: Frame, text: Str) -> List<(Int, Int)> {
   }
 
   places
+}
+
+// One line of text is above the map, and three are below it.
+pub table Line | row: Int {
+  headline     | 0
+  survey       | 21
+  crews        | 22
+  keys         | 23
+}
+
+// The rows are those of a terminal of 80 by 24.
+pub fn Line.of(self, screen: Str) -> Text { screen.lines()[@row] }
+
+// The description of the cursor's tile, without what's beside it.
+pub fn description(screen: Str) -> Text { Line.survey.of(screen).trim().cut_text("  ").0 }
+
+// What the crews' line says from the bulldozer's count on, which takes in any news.
+pub fn work(screen: Str) -> Text {
+  (Line.crews.of(screen).cut_text("To build ").1 else panic("the count isn't shown")).trim()
 }
