@@ -2,6 +2,7 @@
 import random
 import ./test_helpers/player { Player }
 import ./test_helpers/screen { Line }
+import ./test_helpers/terrain { valley_column }
 
 const prompt = "Give your orders, then press space."
 
@@ -105,7 +106,7 @@ test "the forecast is always as good as new, through orders, fast forward and th
 
 // Puts every free pump on a short hose in the lava's way, where it's likely to be lost.
 fn risk_pumps(edit app: App, edit rng: random.Rng) {
-  middle = column_of(app.game.eruption.surges[0].vent)
+  middle = valley_column(app.game)
   for _ in 0..app.game.hoses.free_pumps() {
     app.move_cursor(
       middle + rng.between(-4, 4) - column_of(app.cursor),

@@ -1,5 +1,6 @@
 import ./eruption { ticks_per_second }
 import ./grid { tile_count }
+import ./test_helpers/terrain { harden }
 
 // Only tile 0 is water.
 fn field() -> Land {
@@ -10,10 +11,6 @@ fn Bulldozer.work_for(edit self, edit land: Land, ticks: Int) -> List<Setback> {
   var setbacks = List<Setback>()
   for _ in 0..ticks { @work(edit land, edit setbacks) }
   setbacks
-}
-
-fn Land.harden(edit self) {
-  while @has_molten_lava() { @cool(List.filled(tile_count, u8(0))) }
 }
 
 test "barriers go up one at a time, in order" {
@@ -55,7 +52,7 @@ test "a barrier that lava has buried can be built on again" {
   var land = field(), bulldozer = Bulldozer.new()
   land.pile_earth(5, max_barrier)
   land.erupt(5, 4000)
-  land.harden()
+  harden(edit land)
   bulldozer.order_lift(land, 5)
   _ = bulldozer.work_for(edit land, ticks_per_job)
   expect land.cells[5].barrier == 3000 and land.cells[5].floor() == 16_000
@@ -74,7 +71,7 @@ test "an order takes 6 seconds, and canceling a later one doesn't set it back" {
 test "it can build on new land that lava has made in the sea" {
   var land = field(), bulldozer = Bulldozer.new()
   land.erupt(0, 1)
-  land.harden()
+  harden(edit land)
   bulldozer.order_lift(land, 0)
   expect bulldozer.sites() == [0]
 }
@@ -118,7 +115,7 @@ test "lava that comes in the last tick stops a leveling, and the work on it does
 test "there's nothing to level on bare ground, water, lava or rock" {
   var land = field(), bulldozer = Bulldozer.new()
   land.erupt(5, 4000)
-  land.harden()
+  harden(edit land)
   land.erupt(6, 4000)
   expect bulldozer.order_leveling(land, each(0, 5, 6, 7)) fails :nothing_there
 }
@@ -127,7 +124,7 @@ test "a barrier that lava has buried can't be leveled" {
   var land = field(), bulldozer = Bulldozer.new()
   land.pile_earth(5, lift)
   land.erupt(5, 1)
-  land.harden()
+  harden(edit land)
   expect bulldozer.order_leveling(land, 5) fails :buried
   land.erupt(5, 1)
   expect bulldozer.order_leveling(land, 5) fails :on_lava
@@ -138,7 +135,7 @@ test "leveling leaves rock where it is, on land, in the sea or over an older bar
   var land = field(), bulldozer = Bulldozer.new()
   land.pile_earth(tile, buried)
   land.erupt(tile, 4000)
-  land.harden()
+  harden(edit land)
   hardened = land
   land.pile_earth(tile, 2 * lift)
   bulldozer.order_leveling(land, tile)
@@ -167,7 +164,7 @@ test "whatever a tile has been through, a leveling that's refused gives the true
         is_molten = true
       }
       :hardened if is_molten => {
-        land.harden()
+        harden(edit land)
         (is_buried, is_standing, is_molten) = (is_buried or is_standing, false, false)
       }
       else => {}

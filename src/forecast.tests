@@ -2,7 +2,8 @@ import random
 import ./coast { Coast }
 import ./eruption { Eruption }
 import ./game { Order }
-import ./grid { column_of, tile_at }
+import ./grid { tile_at }
+import ./test_helpers/terrain { valley_column }
 
 // What a player would see by leaving the game alone. It shares no code with the forecast, and its
 // times are in ticks from the start.
@@ -63,7 +64,7 @@ fn check_comes_true(forecast: Forecast, game: Game) {
 
 // Gives a few orders at random, in the lava's way.
 fn meddle(edit game: Game, edit rng: random.Rng) {
-  middle = column_of(game.eruption.surges[0].vent)
+  middle = valley_column(game)
   for _ in 0..3 {
     tile = tile_at(middle + rng.between(-6, 6), rng.between(3, 13))
     for order in [Order.hose, :pump, :barrier, :barrier] {

@@ -4,6 +4,7 @@ import random
 import ./grid { Tile, column_of, row_of, tile_at, tile_count }
 import ./test_helpers/player { Player }
 import ./test_helpers/screen { Glyph, glyphs, shade_of }
+import ./test_helpers/terrain { valley_column }
 
 // The map with the forecast hidden and shown. At 80 by 24, a tile is two characters.
 data Look { hidden: List<List<Glyph>>, shown: List<List<Glyph>> }
@@ -221,7 +222,7 @@ fn check_screen(edit player: Player) {
 test "in a busy game, every mark shows, and hides nothing that matters" (seed: u32) {
   set_time_limit(120s)
   var player = Player.paused(seed), rng = random.new(seed)
-  middle = column_of(player.app.game.eruption.surges[0].vent)
+  middle = valley_column(player.app.game)
   while player.app.game.outcome() is none {
     for keys in ["bb", "hp", "h"] {
       _ = player.press_at(middle + rng.between(-5, 5), rng.between(1, 13), keys)
@@ -258,7 +259,7 @@ fn check_signs(edit player: Player) {
 test "whatever orders share a tile, each shows, with its own fate" (seed: u32) {
   set_time_limit(120s)
   var player = Player.paused(seed), rng = random.new(seed)
-  middle = column_of(player.app.game.eruption.surges[0].vent)
+  middle = valley_column(player.app.game)
   places = List.filled_by(4, _ => (middle + rng.between(-4, 4), rng.between(7, 12)))
   for _ in 0..4 {
     for (column, row) in places {

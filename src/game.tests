@@ -1,4 +1,5 @@
 import ./grid { tile_count }
+import ./test_helpers/terrain { beside_valley }
 
 fn Game.run(edit self, ticks: Int) {
   for _ in 0..ticks { _ = @advance() }
@@ -121,15 +122,6 @@ test "a low barrier is overtopped, and a higher one saves the home behind it" {
   expect game.homes[0].is_standing == (lifts == 2)
 }
 
-// The tile that's this many columns seaward of the first vent, whichever way the coast faces.
-fn Game.beside_valley(self, offset: Int, row: Int) -> Tile {
-  middle = grid.column_of(@eruption.surges[0].vent)
-  grid.tile_at(
-    if grid.column_of(@docks[0]) < middle { middle + offset } else { middle - offset },
-    row,
-  )
-}
-
 // A plain defense: a wall that slants across the valley, and hoses below the vent that's active.
 fn Game.defend(edit self) {
   surge = match @phase() {
@@ -138,7 +130,7 @@ fn Game.defend(edit self) {
   }
 
   column = grid.column_of(surge.vent)
-  wall = List.filled_by(15, step => @beside_valley(step - 8, 7 + step / 4))
+  wall = List.filled_by(15, step => beside_valley(self, step - 8, 7 + step / 4))
   weakest_first =
     wall.sorted_by(tile => (@land.cells[tile].earth, (grid.column_of(tile) - column).abs()))
   for tile in weakest_first {
@@ -179,7 +171,7 @@ test "the same harbors can be held with a wall and hoses" {
 test "a ridge that spray made in one surge turns the next onto other homes" {
   var untouched = Game.new(1), sprayed = Game.new(1)
   for offset in [-1, 1, 3] {
-    for order in [Order.hose, :pump] { sprayed.give(order, sprayed.beside_valley(offset, 7)) }
+    for order in [Order.hose, :pump] { sprayed.give(order, beside_valley(sprayed, offset, 7)) }
   }
 
   untouched.finish()
@@ -229,8 +221,8 @@ test "the same pumps do as well on a coast as on its mirror image" {
   var game = Game.new(6), image = game.mirror_image()
   for offset in [0, -3, 3] {
     for order in [Order.hose, :pump] {
-      game.give(order, game.beside_valley(offset, 11))
-      image.give(order, image.beside_valley(offset, 11))
+      game.give(order, beside_valley(game, offset, 11))
+      image.give(order, beside_valley(image, offset, 11))
     }
   }
 
@@ -270,7 +262,7 @@ test "the rules hold through a whole game of random orders" (seed: u32) {
   set_time_limit(120s)
   var game = Game.new(seed), rng = random.new(seed)
   while game.outcome() is none {
-    tile = game.beside_valley(rng.between(-8, 8), rng.between(2, 18))
+    tile = beside_valley(game, rng.between(-8, 8), rng.between(2, 18))
     for _ in 0..3 {
       game.give(Order.all[rng.below(4)], tile) catch _ {}
     }
@@ -299,7 +291,7 @@ test "the rules hold through a whole game of random orders" (seed: u32) {
 fn fingerprint(seed: u32) -> Int {
   var game = Game.new(seed), rng = random.new(seed), facts = List<Int>()
   while game.outcome() is none {
-    tile = game.beside_valley(rng.between(-4, 4), rng.between(5, 11))
+    tile = beside_valley(game, rng.between(-4, 4), rng.between(5, 11))
     for _ in 0..3 {
       order = Order.all[rng.below(4)]
       is_ordered =
@@ -398,7 +390,7 @@ test "the ground is as the book says at every tick, as barriers go up, come down
 ) {
   set_time_limit(120s)
   var game = Game { ..Game.new(seed), homes: [] }, rng = random.new(seed), ledger = Ledger {}
-  sites = List.filled_by(4, _ => game.beside_valley(rng.between(-5, 2), rng.between(5, 9)))
+  sites = List.filled_by(4, _ => beside_valley(game, rng.between(-5, 2), rng.between(5, 9)))
   while game.outcome() is none and game.tick < 1500 {
     site = sites[rng.below(4)]
     match rng.below(40) {

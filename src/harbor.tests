@@ -1,6 +1,7 @@
 import random
 import ./coast { Coast }
 import ./grid { columns, tile_at, tile_count }
+import ./test_helpers/terrain { harden }
 
 const docks = [tile_at(2, 1), tile_at(2, 3)]
 
@@ -35,7 +36,7 @@ test "lava blocks the channel once it breaks the surface, and seals it once it h
   expect passage(land, docks) is :open(_)
   land.erupt(tile_at(1, 1), 1)
   expect passage(land, docks) == :blocked
-  while land.has_molten_lava() { land.cool(List.filled(tile_count, u8(0))) }
+  harden(edit land)
   expect passage(land, docks) == :sealed
 }
 

@@ -8,6 +8,7 @@ import ./palette { rgb }
 import ./picture { Picture }
 import ./test_helpers/player { Player }
 import ./test_helpers/screen { Glyph, glyphs, shade_of }
+import ./test_helpers/terrain { harden, valley_column }
 
 // Rock has a tinge of blue too, but less than this.
 fn looks_wet(glyph: Glyph, is_upper: Bool) -> Bool {
@@ -111,7 +112,7 @@ fn patchwork(edit rng: random.Rng) -> Land {
     if rng.chance(0.3) { land.erupt(tile, meter) }
   }
 
-  while land.has_molten_lava() { land.cool(List.filled(tile_count, u8(9))) }
+  harden(edit land)
   for tile in 0..tile_count {
     if not is_water[tile] and rng.chance(0.2) { land.pile_earth(tile, 3 * meter) }
     if rng.chance(0.2) { land.erupt(tile, meter / 2) }
@@ -164,7 +165,7 @@ test "all through a busy game, blue leads from the docks to the sea just while t
 ) {
   set_time_limit(120s)
   var player = Player.paused(seed), rng = random.new(seed)
-  middle = column_of(player.app.game.eruption.surges[0].vent)
+  middle = valley_column(player.app.game)
   _ = player.press("v")
   while player.app.game.outcome() is none {
     _ = player.press_at(middle + rng.between(-5, 5), rng.between(10, 17), "hpb")
