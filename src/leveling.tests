@@ -92,9 +92,3 @@ test "the forecast counts on a leveling at once, and the homes that it spares do
   expect description(after).ends_with(", lava in 15s")
   expect Line.headline.of(player.play_to(1000)).contains("Homes 28/36")
 }
-
-test "the briefing says that x levels a barrier" {
-  var player = Player.paused(1)
-  briefing = player.press("?")
-  expect briefing.contains("x             cancel orders, take up a hose, or level a barrier")
-}

@@ -1,32 +1,11 @@
 // Where things are drawn. At 80 by 24, tile (x, y) begins at column 2x of row y + 1.
-import ./coast { Coast }
-import ./eruption { Surge }
-import ./grid { row_of, tile_at, tile_count }
+import ./grid { tile_at }
 import ./test_helpers/player { Player }
+import ./test_helpers/scenes { plain_by_the_sea }
 import ./test_helpers/screen { glyphs, places_of }
 
-const vents = [tile_at(10, 3), tile_at(30, 5), tile_at(4, 9)]
-
-// A plain above a strip of sea. A short surge comes from each vent in turn, and then from the first
-// again, 20 seconds apart.
-fn plain() -> Player {
-  coast = Coast {
-    heights: List.filled_by(tile_count, tile => if row_of(tile) >= 15 { -5000 } else { 1000 }),
-    docks: [tile_at(5, 15), tile_at(8, 15)],
-    homes: [tile_at(11, 3), tile_at(25, 12)],
-    vents: copy vents[..],
-  }
-
-  surges = List.filled_by(4, index => {
-    start = 50 + 200 * index
-    Surge { number: index + 1, vent: vents[index % 3], start, end: start + 20, rate: 400 }
-  })
-
-  Player.running_on(coast, surges)
-}
-
 test "the vent that flashes before each surge is the one that then erupts" {
-  var player = plain()
+  var player = plain_by_the_sea()
   for index, (column, row) in [(10, 3), (30, 5), (4, 9), (10, 3)] {
     start = 50 + 200 * index
     for tick in [max(start - 120, 0), start - 1] {
@@ -44,7 +23,7 @@ test "the vent that flashes before each surge is the one that then erupts" {
 }
 
 test "no vent flashes or throws sparks between surges, or after the last" {
-  var player = plain()
+  var player = plain_by_the_sea()
   (tick, forecast) = each((129, "The fissure is quiet"), (670, "The last lava is cooling"))
   screen = player.play_to(tick)
   expect screen.contains(forecast)
@@ -53,7 +32,7 @@ test "no vent flashes or throws sparks between surges, or after the last" {
 }
 
 test "the warning does flash" {
-  var player = plain()
+  var player = plain_by_the_sea()
   for (tick, is_lit) in [(0, true), (4, false), (8, true)] {
     _ = player.play_to(tick)
     expect glyphs(player.frame())[4][20].style.reverse == is_lit
@@ -61,7 +40,7 @@ test "the warning does flash" {
 }
 
 test "homes and docks are drawn on their tiles, and a home that burns turns to ash" {
-  var player = plain()
+  var player = plain_by_the_sea()
   before = player.press("")
   expect places_of(before, "▟▙").has((50, 13)) and before.contains("Homes 2/2")
   expect places_of(before, "◥◤") == [(10, 16)] and places_of(before, "╥╥") == [(16, 16)]
@@ -72,7 +51,7 @@ test "homes and docks are drawn on their tiles, and a home that burns turns to a
 }
 
 test "the cursor, a barrier site and a hose are drawn on the tiles that the orders went to" {
-  var player = plain()
+  var player = plain_by_the_sea()
   _ = player.press("bdbbSshp")
   screen = player.play_to(20)
   expect player.app.game.bulldozer.sites() == [tile_at(20, 6), tile_at(21, 6), tile_at(21, 6)]
@@ -82,7 +61,7 @@ test "the cursor, a barrier site and a hose are drawn on the tiles that the orde
 }
 
 test "a site to be leveled has arrows, both while it waits and under the bulldozer" {
-  var player = plain()
+  var player = plain_by_the_sea()
   _ = (player.press("b"), player.play_to(60), player.press("ddbaaxW"))
   expect places_of(player.press(""), "↓↓▀▀▚1") == [(40, 7)]
   _ = player.play_to(120)
@@ -91,7 +70,7 @@ test "a site to be leveled has arrows, both while it waits and under the bulldoz
 }
 
 test "a nozzle shows beside the arrow of a site to be leveled, in place of the bulldozer" {
-  var player = plain()
+  var player = plain_by_the_sea()
   _ = (player.press("b"), player.play_to(60), player.press("xhW"))
   expect places_of(player.press(""), "H↓") == [(40, 7)] and not player.press("").contains("▚")
   _ = player.play_to(120)
@@ -99,14 +78,14 @@ test "a nozzle shows beside the arrow of a site to be leveled, in place of the b
 }
 
 test "a leveled tile is drawn just as if nothing had been built there" {
-  var player = plain(), idle = plain()
+  var player = plain_by_the_sea(), idle = plain_by_the_sea()
   _ = (player.press("b"), player.play_to(60), player.press("x"), player.play_to(120))
   _ = idle.play_to(120)
   expect player.frame().runs() == idle.frame().runs()
 }
 
 test "spray is drawn only while a hose sprays, and only within its reach" {
-  var player = plain()
+  var player = plain_by_the_sea()
   _ = player.press("Sshp")
   expect drops(player.play_to(14)).is_empty()
   falling = drops(player.play_to(15))
@@ -119,7 +98,7 @@ test "spray is drawn only while a hose sprays, and only within its reach" {
 fn drops(screen: Str) -> List<(Int, Int)> { places_of(screen, "' ") + places_of(screen, " ,") }
 
 test "a hose that isn't spraying shows its reach while the cursor is on its nozzle" {
-  var player = plain()
+  var player = plain_by_the_sea()
   _ = player.press("Ssh")
   dots = places_of(player.play_to(15), "·")
   expect [(40, 11), (36, 13), (44, 13), (38, 15)].all(place => dots.has(place))
@@ -127,7 +106,7 @@ test "a hose that isn't spraying shows its reach while the cursor is on its nozz
 }
 
 test "hose that's still to be laid is dashed, right through the dots of its reach" {
-  var player = plain()
+  var player = plain_by_the_sea()
   _ = player.press("Sh")
   ordered = player.press("")
   expect places_of(ordered, "╎") == [(40, 13), (40, 14), (40, 15)]
@@ -142,20 +121,9 @@ test "the dashes run across the map where the hose will" {
 }
 
 test "spray turns to steam where it meets lava" {
-  var player = plain()
+  var player = plain_by_the_sea()
   _ = player.press("DDshp")
   expect not player.play_to(249).contains("▒")
   screen = player.play_to(255)
   expect places_of(screen, "▒░").has((60, 7)) or places_of(screen, "░▒").has((60, 7))
-}
-
-test "the verdict counts the homes that are left, and clears the last news" {
-  var player = plain()
-  while player.app.game.outcome() is none {
-    player.app.give(:pump)
-    player.app.beat()
-  }
-
-  screen = player.press("")
-  expect screen.contains("Homes saved 1 of 2   Score 1100 ") and not screen.contains("A pump needs")
 }

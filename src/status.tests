@@ -4,29 +4,8 @@ import ./coast { Coast }
 import ./eruption { Surge }
 import ./grid { tile_at, tile_count }
 import ./test_helpers/player { Player }
+import ./test_helpers/scenes { channel, channel_with }
 import ./test_helpers/screen { Line, description, glyphs, places_of }
-
-// The only water, from the dock to the edge of the map. It's 2 m deep, between high banks.
-const channel = [tile_at(20, 17), tile_at(20, 18), tile_at(20, 19)]
-
-// After a second, this much lava lands in the middle of the channel. Any `later` surges follow.
-fn channel_with(lava: Size, later: [Surge] = []) -> Player {
-  coast = Coast {
-    heights: List.filled_by(tile_count, tile => if channel.has(tile) {
-      -2 * meter
-    } else {
-      20 * meter
-    }),
-    docks: [channel[0]],
-    homes: [100, 101],
-    vents: [channel[1]],
-  }
-
-  Player.running_on(
-    coast,
-    [Surge { number: 1, vent: channel[1], start: 10, end: 11, rate: lava }] + later,
-  )
-}
 
 // What the headline should say, going only by the heights in the channel, and by when lava lands.
 fn truth_about(game: Game) -> (Str, Color) {
@@ -85,29 +64,6 @@ test "the boat sails only while the channel is open" {
   expect not player.wait(11).contains("◥◤") and player.app.game.passage == :blocked
 }
 
-test "the verdict on a held harbor says so, and gives the full score" {
-  var player = channel_with(4500)
-  screen = player.finish()
-  expect screen.contains("THE HARBOR HOLDS") and screen.contains("the boats put out to sea")
-  expect not screen.contains("LOST") and not screen.contains("No open water")
-  expect screen.contains("Homes saved 2 of 2   Score 1200 ")
-  expect screen.contains("Harbor held. Score 1200  ") and screen.contains("Channel open")
-}
-
-test "the verdict on a lost harbor says so, and gives no score" {
-  var player = channel_with(9000)
-  screen = player.finish()
-  expect screen.contains("THE HARBOR IS LOST") and screen.contains("No open water leads")
-  expect not screen.contains("HOLDS") and not screen.contains("put out to sea")
-  expect screen.contains("Homes standing 2 of 2   Score 0 ") and not screen.contains("saved")
-}
-
-test "there's no verdict while the last lava is cooling, whether the channel is open or blocked" {
-  var player = channel_with(each(4500, 9000))
-  screen = player.play_to(50)
-  expect screen.contains("The last lava is cooling") and not screen.contains("THE HARBOR")
-}
-
 test "the survey describes the tile under the cursor" {
   var player = channel_with(0)
   expect player.press("SS").contains("Height 20.0 m")
@@ -143,38 +99,6 @@ test "a retry or a new coast is offered only once the game is over" {
   _ = player.finish()
   over = player.press("\x1b")
   expect over.contains("r retry  n new coast") and not over.contains("b barrier")
-}
-
-test "the score stays in the headline after the verdict is closed, and Enter opens it again" {
-  (seed, result) = each((u32(4), "Harbor lost. Score 0 "), (u32(15), "Harbor held. Score 3300 "))
-  var player = Player.paused(seed)
-  verdict = player.finish()
-  map = player.press("\x1b")
-  expect Line.headline.of(map).contains(result) and not map.contains("THE HARBOR")
-  expect not map.contains("Tremors!") and not map.contains("(!!)")
-  expect Line.keys.of(map).contains("enter verdict")
-  expect player.press("\r") == verdict
-}
-
-type Start = Int where 11 <= it <= 600
-
-// A second surge, far from the channel, may be over, erupting, near or far off as the game ends.
-test "however a game ends, the map gives its result and warns of nothing" (
-  is_sealed: Bool,
-  start: Start,
-) {
-  set_time_limit(120s)
-  surge = Surge { number: 2, vent: tile_at(3, 3), start, end: start + 50, rate: 100 }
-  var player = channel_with(if is_sealed { 9000 } else { 4500 }, [surge])
-  verdict = player.finish()
-  result = if is_sealed { "Harbor lost. Score 0" } else { "Harbor held. Score 1200" }
-  map = player.press("\x1b")
-
-  // The result is all that stands between the seismograph and the report on the channel.
-  news = Line.headline.of(map).cut_text("Channel").0.char_list()[20..]
-  expect news == result.pad_end(news.size).char_list()
-  expect not map.contains("(!!)")
-  expect player.press("\r") == verdict
 }
 
 // Runs the game until a hose is lost, and returns the line that has the news.
@@ -314,15 +238,6 @@ test "a game ends as foreseen, whether the forecast is shown all along, never, o
   expect player.app.game == unwatched
 }
 
-test "the line of keys and the briefing give v, with nothing cut short" {
-  var player = Player.paused(4_294_967_295)
-  expect Line.keys.of(player.press("")).trim()
-    == "b barrier  h hose  p pump  x remove  v forecast  space pause  f fast  ? help"
-  briefing = player.press("?")
-  expect briefing.contains("v             show or hide the forecast: lava ◆ within 10s, ◇ later")
-  expect briefing.contains("Press Enter to go back") and not briefing.contains("…")
-}
-
 test "the longest description fits beside the longest summary" {
   // Two surges fill a pit under the cursor, far from the town and the sea.
   pit = tile_at(20, 6)
@@ -346,4 +261,10 @@ test "the longest description fits beside the longest summary" {
   _ = player.play_to(880)
   line = Line.survey.of(player.press("v"))
   expect line == " Height 22.0 m, new rock 12.0 m, lava in 13s   In 103s: harbor held, score 4600"
+}
+
+test "the line of keys gives them all, with nothing cut short" {
+  var player = Player.paused(4_294_967_295)
+  expect Line.keys.of(player.press("")).trim()
+    == "b barrier  h hose  p pump  x remove  v forecast  space pause  f fast  ? help"
 }

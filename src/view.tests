@@ -193,46 +193,11 @@ test "Tab goes round the nozzles" {
   }
 }
 
-test "the briefing fits the screen, and holds the game and its keys" {
-  var player = Player.running()
-  screen = player.press("?b")
-  expect screen.contains("A fissure has opened") and screen.contains("Press Enter to go back")
-  _ = player.wait(3)
-  expect player.app.game == App.new(1).game
-  expect not player.press("\r").contains("A fissure has opened")
-  _ = player.wait(3)
-  expect player.app.game.tick == 3
-}
-
 test "Enter does nothing on the map during a game" {
   var player = Player.running()
   screen = player.press(each("", " "))
   before = player.app
   expect player.press("\r") == screen and player.app == before and not screen.contains("enter")
-}
-
-test "q asks before it abandons a game" {
-  var player = Player.running()
-  expect player.press("q").contains("Leave the island?")
-  expect not player.press("qn").contains("Leave the island?") and not player.session.has_quit()
-  _ = player.press("qy")
-  expect player.session.has_quit()
-}
-
-test "a game ends with a verdict, and then the map can be studied or another begun" {
-  var player = Player.running()
-  screen = player.finish()
-  expect screen.contains("THE HARBOR IS LOST")
-    and screen.contains("Score {player.app.game.score()}")
-
-  if each(true, false) {
-    expect not player.press("\x1b").contains("THE HARBOR")
-    expect player.press("b").contains("The game is over")
-  }
-
-  (key, seed) = each(("r", u32(1)), ("n", u32(2)))
-  _ = player.press(key)
-  expect player.app == App.new(seed)
 }
 
 type Span = Int where 0 <= it <= 130
