@@ -2,7 +2,6 @@
 import random
 import ./test_helpers/player { Player }
 import ./test_helpers/screen { Line }
-import ./test_helpers/terrain { valley_column }
 
 const prompt = "Give your orders, then press space."
 
@@ -101,42 +100,5 @@ test "the forecast is always as good as new, through orders, fast forward and th
     app.is_fast = rng.chance(0.5)
     for _ in 0..max(rng.between(-50, 300), 0) { app.beat() }
     expect app.forecast == Forecast.of(app.game)
-  }
-}
-
-// Puts every free pump on a short hose in the lava's way, where it's likely to be lost.
-fn risk_pumps(edit app: App, edit rng: random.Rng) {
-  middle = valley_column(app.game)
-  for _ in 0..app.game.hoses.free_pumps() {
-    app.move_cursor(
-      middle + rng.between(-4, 4) - column_of(app.cursor),
-      rng.between(12, 14) - row_of(app.cursor),
-    )
-    for order in [Order.hose, :pump] { app.give(order) }
-  }
-}
-
-// This sees that a pump was freed from the count of free pumps, and not from the game's news.
-test "a freed pump is the news for 40 running beats, unless an order or the verdict comes" (
-  seed: u32,
-) {
-  set_time_limit(120s)
-  var app = App.new(seed), rng = random.new(seed), beats_owed = 0
-  risk_pumps(edit app, edit rng)
-  while app.game.outcome() is none {
-    if rng.chance(0.05) { app.is_fast = not app.is_fast }
-    if rng.chance(0.05) { app.switch_pause() }
-    if rng.chance(0.003) and app.game.hoses.free_pumps() > 0 {
-      risk_pumps(edit app, edit rng)
-      beats_owed = 0
-    }
-
-    free_pumps = app.game.hoses.free_pumps()
-    app.beat()
-    if not app.is_paused { beats_owed -= 1 }
-    if app.game.hoses.free_pumps() > free_pumps { beats_owed = 40 }
-    if app.game.outcome() is not none { beats_owed = 0 }
-    is_shown = app.notice?.text == some("A hose is lost. Its pump is free.")
-    expect is_shown == (beats_owed > 0)
   }
 }

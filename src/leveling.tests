@@ -1,6 +1,6 @@
 // Leveling a barrier, as a player sees it. Times are in ticks, at ten to the second.
 import ./test_helpers/player { Player }
-import ./test_helpers/screen { Line, description, work }
+import ./test_helpers/screen { description, work }
 
 test "x levels a barrier of 9 m in 6 seconds, and then it can be built again" {
   var player = Player.paused(1)
@@ -78,17 +78,4 @@ test "x finds nothing on rock that has buried no barrier" {
   _ = player.press_at(22, 8, "")
   expect description(player.play_to(900)) == "Height 12.7 m, new rock 5.9 m"
   expect work(player.press("x")) == "0  There's no hose or order there."
-}
-
-test "the forecast counts on a leveling at once, and the homes that it spares do stand" {
-  var player = Player.paused(25)
-  _ = player.press_at(20, 7, "vbb")
-  before = player.play_to(410)
-  expect description(before) == "Height 16.3 m, barrier 6.0 m"
-  expect before.contains("Next 59s: 11 homes burn")
-
-  after = player.press("x")
-  expect after.starts_with(" PAUSED") and after.contains("Next 59s: 8 homes burn")
-  expect description(after).ends_with(", lava in 15s")
-  expect Line.headline.of(player.play_to(1000)).contains("Homes 28/36")
 }

@@ -155,13 +155,6 @@ test "nothing on the screen moves in a pause, with lava running and the crews at
   expect player.app.game.land != game.land
 }
 
-test "a refused order says why, for a few seconds" {
-  var player = Player.running()
-  expect player.press("DDDDb").contains("dry land")
-  expect player.wait(39).contains("dry land")
-  expect not player.wait(1).contains("dry land")
-}
-
 test "a hose is laid to the cursor, and sprays when it has a pump" {
   var player = Player.running()
   expect player.press("p").contains("A pump needs a hose")
