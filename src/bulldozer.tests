@@ -1,6 +1,9 @@
+import random
+import ./coast { Coast }
 import ./eruption { ticks_per_second }
+import ./game { Game }
 import ./grid { tile_count }
-import ./test_helpers/terrain { harden }
+import ./test_helpers/terrain { beside_valley, harden }
 
 // Only tile 0 is water.
 fn field() -> Land {
@@ -178,5 +181,98 @@ test "whatever a tile has been through, a leveling that's refused gives the true
     (false, true, _) => ""
     (false, false, true) => "Lava has hardened over that barrier."
     (_, false, false) => "There's no hose or order there."
+  }
+}
+
+// The bulldozer by the book. It shares no code with the game's, and its heights are in millimeters.
+data Ledger {
+  // Each order's tile, and whether it's for leveling.
+  queue: List<(Tile, Bool)> = [],
+  ticks_worked: Int = 0,
+  standing: List<Int> = List.filled(tile_count, 0),
+  buried: List<Int> = List.filled(tile_count, 0),
+}
+
+fn Ledger.forget(edit self, tile: Tile) {
+  if @queue.size > 0 and @queue[0].0 == tile { @ticks_worked = 0 }
+  @queue.retain(order => order.0 != tile)
+}
+
+// Presses x, in a game that has no hoses.
+fn Ledger.take_back(edit self, edit game: Game, tile: Tile) {
+  if @queue.any(order => order.0 == tile) {
+    game.give(:take_back, tile)
+    @forget(tile)
+  } else if @standing[tile] + @buried[tile] > 0 and game.land.cells[tile].lava > 0 {
+    expect game.give(:take_back, tile) fails :on_lava
+  } else if @standing[tile] > 0 {
+    game.give(:take_back, tile)
+    @queue.push((tile, true))
+  } else if @buried[tile] > 0 {
+    expect game.give(:take_back, tile) fails :buried
+  } else {
+    expect game.give(:take_back, tile) fails :nothing_there
+  }
+}
+
+// Presses b, on a tile of land that has no home or vent.
+fn Ledger.build(edit self, edit game: Game, tile: Tile) {
+  if game.land.cells[tile].lava > 0 {
+    expect game.give(:barrier, tile) fails :on_lava
+  } else if @queue.has((tile, true)) {
+    expect game.give(:barrier, tile) fails :coming_down
+  } else if @standing[tile] + 3000 * @queue.count(order => order.0 == tile) == 9000 {
+    expect game.give(:barrier, tile) fails :high_enough
+  } else {
+    game.give(:barrier, tile)
+    @queue.push((tile, false))
+  }
+}
+
+fn Ledger.advance(edit self, edit game: Game) {
+  before = game.land
+  _ = game.advance()
+  for tile, cell in game.land.cells {
+    has_hardened = cell.rock > before.cells[tile].rock
+    if cell.lava > 0 or has_hardened { @forget(tile) }
+    if has_hardened { @buried[tile] += replace(edit @standing[tile], 0) }
+  }
+
+  (tile, is_leveling) = @queue.first() else return
+  @ticks_worked += 1
+  if @ticks_worked < 60 { return }
+  @standing[tile] = if is_leveling { 0 } else { @standing[tile] + 3000 }
+  @queue.remove(0)
+  @ticks_worked = 0
+}
+
+// The same as `Game.new`, but with no home in the way of a barrier.
+fn without_homes(seed: u32) -> Game {
+  var rng = random.new(seed)
+  Game.on(Coast { ..Coast.new(edit rng), homes: [] }, Game.new(seed).eruption)
+}
+
+test "the ground is as the book says at every tick, as barriers go up, come down and are buried" (
+  seed: u32,
+) {
+  set_time_limit(120s)
+  var game = without_homes(seed), rng = random.new(seed), ledger = Ledger {}
+  sites = List.filled_by(4, _ => beside_valley(game, rng.between(-5, 2), rng.between(5, 9)))
+  while game.outcome() is none and game.tick < 1500 {
+    site = sites[rng.below(4)]
+    match rng.below(40) {
+      0 => ledger.build(edit game, site)
+      1 => ledger.take_back(edit game, site)
+      else => {}
+    }
+
+    ledger.advance(edit game)
+    expect game.bulldozer.sites() == ledger.queue.map(order => order.0)
+    for tile, cell in game.land.cells {
+      if cell.earth != ledger.standing[tile] + ledger.buried[tile]
+          or cell.barrier != ledger.standing[tile] {
+        panic("tile {tile} is {cell} at tick {game.tick}")
+      }
+    }
   }
 }

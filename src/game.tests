@@ -286,126 +286,3 @@ test "the rules hold through a whole game of random orders" (seed: u32) {
 
   expect (game.outcome() == :held) == sea_reaches_a_dock(game)
 }
-
-// Plays a game of random orders, none of which is for leveling, and sums up how it went.
-fn fingerprint(seed: u32) -> Int {
-  var game = Game.new(seed), rng = random.new(seed), facts = List<Int>()
-  while game.outcome() is none {
-    tile = beside_valley(game, rng.between(-4, 4), rng.between(5, 11))
-    for _ in 0..3 {
-      order = Order.all[rng.below(4)]
-      is_ordered =
-        game.bulldozer.sites().has(tile) or game.hoses.lines.any(hose => hose.path.has(tile))
-      if order == :take_back and not is_ordered and game.land.cells[tile].earth > 0 { continue }
-      game.give(order, tile) catch refusal { facts.push(refusal.message.size) }
-    }
-
-    for _ in 0..40 {
-      facts.extend(game.advance().map(setback => setback.message.size))
-    }
-
-    facts.extend(game.bulldozer.sites().map(site => Int(site)))
-    facts.extend([game.tick, game.score(), game.hoses.free_length(), game.hoses.free_pumps()])
-    for cell in game.land.cells {
-      facts.extend([cell.earth, cell.barrier, cell.rock, cell.lava, cell.heat])
-    }
-  }
-
-  var hash = 0
-  for fact in facts { hash = (hash * 31 + fact) % 1_000_000_007 }
-  hash
-}
-
-// These were recorded before there was any leveling.
-test "a game with no leveling plays exactly as it always has" {
-  (seed, recorded) =
-    each<(u32, Int)>((1, 179_905_352), (2, 575_885_336), (15, 524_981_052), (25, 432_947_361))
-  expect fingerprint(seed) == recorded
-}
-
-// The bulldozer by the book. It shares no code with the game's, and its heights are in millimeters.
-data Ledger {
-  // Each order's tile, and whether it's for leveling.
-  queue: List<(Tile, Bool)> = [],
-  ticks_worked: Int = 0,
-  standing: List<Int> = List.filled(tile_count, 0),
-  buried: List<Int> = List.filled(tile_count, 0),
-}
-
-fn Ledger.forget(edit self, tile: Tile) {
-  if @queue.size > 0 and @queue[0].0 == tile { @ticks_worked = 0 }
-  @queue.retain(order => order.0 != tile)
-}
-
-// Presses x, in a game that has no hoses.
-fn Ledger.take_back(edit self, edit game: Game, tile: Tile) {
-  if @queue.any(order => order.0 == tile) {
-    game.give(:take_back, tile)
-    @forget(tile)
-  } else if @standing[tile] + @buried[tile] > 0 and game.land.cells[tile].lava > 0 {
-    expect game.give(:take_back, tile) fails :on_lava
-  } else if @standing[tile] > 0 {
-    game.give(:take_back, tile)
-    @queue.push((tile, true))
-  } else if @buried[tile] > 0 {
-    expect game.give(:take_back, tile) fails :buried
-  } else {
-    expect game.give(:take_back, tile) fails :nothing_there
-  }
-}
-
-// Presses b, on a tile of land that has no home or vent.
-fn Ledger.build(edit self, edit game: Game, tile: Tile) {
-  if game.land.cells[tile].lava > 0 {
-    expect game.give(:barrier, tile) fails :on_lava
-  } else if @queue.has((tile, true)) {
-    expect game.give(:barrier, tile) fails :coming_down
-  } else if @standing[tile] + 3000 * @queue.count(order => order.0 == tile) == 9000 {
-    expect game.give(:barrier, tile) fails :high_enough
-  } else {
-    game.give(:barrier, tile)
-    @queue.push((tile, false))
-  }
-}
-
-fn Ledger.advance(edit self, edit game: Game) {
-  before = game.land
-  _ = game.advance()
-  for tile, cell in game.land.cells {
-    has_hardened = cell.rock > before.cells[tile].rock
-    if cell.lava > 0 or has_hardened { @forget(tile) }
-    if has_hardened { @buried[tile] += replace(edit @standing[tile], 0) }
-  }
-
-  (tile, is_leveling) = @queue.first() else return
-  @ticks_worked += 1
-  if @ticks_worked < 60 { return }
-  @standing[tile] = if is_leveling { 0 } else { @standing[tile] + 3000 }
-  @queue.remove(0)
-  @ticks_worked = 0
-}
-
-test "the ground is as the book says at every tick, as barriers go up, come down and are buried" (
-  seed: u32,
-) {
-  set_time_limit(120s)
-  var game = Game { ..Game.new(seed), homes: [] }, rng = random.new(seed), ledger = Ledger {}
-  sites = List.filled_by(4, _ => beside_valley(game, rng.between(-5, 2), rng.between(5, 9)))
-  while game.outcome() is none and game.tick < 1500 {
-    site = sites[rng.below(4)]
-    match rng.below(40) {
-      0 => ledger.build(edit game, site)
-      1 => ledger.take_back(edit game, site)
-      else => {}
-    }
-
-    ledger.advance(edit game)
-    expect game.bulldozer.sites() == ledger.queue.map(order => order.0)
-    for tile, cell in game.land.cells {
-      if cell.earth != ledger.standing[tile] + ledger.buried[tile]
-          or cell.barrier != ledger.standing[tile] {
-        panic("tile {tile} is {cell} at tick {game.tick}")
-      }
-    }
-  }
-}

@@ -1,6 +1,46 @@
-// Leveling a barrier, as a player sees it. Times are in ticks, at ten to the second.
+// Giving orders and taking them back, as a player sees it. Times are in ticks, ten to the second.
 import ./test_helpers/player { Player }
 import ./test_helpers/screen { description, work }
+
+test "barriers can be ordered in a pause, and are built once time runs" {
+  var player = Player.running()
+  expect player.press(" WAbsbbsbx").contains("To build 3")
+  screen = player.wait(60)
+  expect screen.contains("To build 3") and screen.contains("+2")
+
+  _ = player.press("ww f")
+  expect player.wait(15).contains("barrier 3.0 m")
+}
+
+test "every order can be given in a pause, and does what it would while time runs" {
+  keys = "bDSwhpddhx"
+  var paused = Player.running(), running = Player.running()
+  expect paused.press(" {keys}").contains("Free pumps 2  Hose 20  To build 1")
+  _ = running.press(keys)
+  expect paused.app.is_paused and paused.app.game == running.app.game
+}
+
+test "a hose is laid to the cursor, and sprays when it has a pump" {
+  var player = Player.running()
+  expect player.press("p").contains("A pump needs a hose")
+  screen = player.press("DSwh")
+  expect screen.contains("[H○]") and screen.contains("Free pumps 3  Hose 20")
+  expect not screen.contains("┃")
+  expect player.press("p").contains("[P●]")
+  expect player.wait(20).contains("┃") and player.app.game.hoses.spray().sum() == 21
+  expect player.press("x").contains("Free pumps 3  Hose 24")
+}
+
+test "two hoses that lava has driven back along one line can each have a pump" {
+  var player = Player.running()
+  _ = player.press("ddshpsshp")
+  _ = player.play_to(130)
+  expect player.app.game.hoses.lines.map(hose => hose.path.size < 7) == [true, true]
+
+  expect player.press("\tp\tp").contains("Free pumps 3")
+  expect player.press("\tp\tp").contains("Free pumps 1")
+  expect player.press("").count("P●") == 2
+}
 
 test "x levels a barrier of 9 m in 6 seconds, and then it can be built again" {
   var player = Player.paused(1)
