@@ -1,8 +1,9 @@
 // These find the forecast on the map as a player would, by seeing what v changes.
 import random
-
+import ./eruption { Surge }
 import ./grid { Tile, column_of, row_of, tile_at, tile_count }
 import ./test_helpers/player { Player }
+import ./test_helpers/scenes { channel_with }
 import ./test_helpers/screen { Glyph, glyphs, shade_of }
 import ./test_helpers/terrain { valley_column }
 
@@ -178,6 +179,22 @@ test "a nozzle and a site both stand out if both will be lost, and the bulldozer
   seen = look_from_afar(edit player)
   expect seen.sign_on(tile_at(22, 8)) == ("H1", [true, true])
   expect seen.sign_on(tile_at(21, 8)) == ("▚1", [false, false])
+}
+
+test "a hose that crosses a home stands on black with it, if the home will burn" {
+  var player = Player.paused(1)
+  _ = player.press_at(21, 9, "h")
+  expect look_from_afar(edit player).sign_on(tile_at(21, 10)) == ("╎▙", [true, true])
+}
+
+test "a mark takes the place of a vent's smallest spark, and of no other" {
+  // This vent is so slow that its lava takes a second to reach the tile above it.
+  surge = Surge { number: 2, vent: tile_at(3, 3), start: 20, end: 120, rate: 100 }
+  var player = channel_with(0, [surge])
+  for (tick, sign) in [(20, "◆°"), (22, "**"), (24, "*◆"), (26, "°*")] {
+    _ = player.play_to(tick)
+    expect look(edit player).sign_on(tile_at(3, 2)).0 == sign
+  }
 }
 
 test "there are no marks after a game" {

@@ -19,6 +19,15 @@ test "q quits, and the terminal is put back" {
   expect Stdout.out.contains("Surge 1 of 6")
 }
 
+test "quitting after a lost game is a success, from the verdict or from the map" {
+  run_as_written()
+  Env.arguments = ["--seed", "4"]
+  Stdin.after(1s, "\rf ")
+  if each(false, true) { Stdin.after(30s, "\x1b") }
+  Stdin.after(31s, "q")
+  expect main() == 0 and Stdout.out.contains("LOST")
+}
+
 test "--seed picks the coast" {
   run_as_written()
   Env.arguments = ["--seed", "4294967295"]

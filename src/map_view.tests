@@ -2,7 +2,7 @@
 import ./grid { tile_at }
 import ./test_helpers/player { Player }
 import ./test_helpers/scenes { plain_by_the_sea }
-import ./test_helpers/screen { glyphs, places_of }
+import ./test_helpers/screen { glyphs, places_of, sign_at }
 
 test "the vent that flashes before each surge is the one that then erupts" {
   var player = plain_by_the_sea()
@@ -58,6 +58,16 @@ test "the cursor, a barrier site and a hose are drawn on the tiles that the orde
   expect places_of(screen, "▚1+2") == [(40, 7)]
   expect player.app.game.hoses.lines[0].nozzle() == tile_at(21, 12)
   expect places_of(screen, "[P●]") == [(41, 13)] and places_of(screen, "┃") == [(42, 14), (42, 15)]
+}
+
+test "the bulldozer rocks as it works, and a hose that crosses a home hides half of it" {
+  var player = Player.paused(1)
+  _ = (player.press_at(10, 5, "bb"), player.press_at(19, 11, "h"))
+  start = player.press_at(0, 0, "")
+  expect sign_at(start, 10, 5) == "▚2" and sign_at(start, 19, 12) == "╎▙"
+  expect sign_at(player.play_to(3), 10, 5) == "▞2"
+  expect sign_at(player.play_to(6), 10, 5) == "▚2"
+  expect sign_at(player.play_to(30), 19, 12) == "┃▙"
 }
 
 test "a site to be leveled has arrows, both while it waits and under the bulldozer" {

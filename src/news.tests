@@ -5,7 +5,7 @@ import ./game { Order }
 import ./grid { column_of, row_of }
 import ./test_helpers/player { Player }
 import ./test_helpers/scenes { channel_with }
-import ./test_helpers/screen { Line }
+import ./test_helpers/screen { Line, sign_at }
 import ./test_helpers/terrain { valley_column }
 
 test "a refused order says why, for a few seconds" {
@@ -13,6 +13,17 @@ test "a refused order says why, for a few seconds" {
   expect player.press("DDDDb").contains("dry land")
   expect player.wait(39).contains("dry land")
   expect not player.wait(1).contains("dry land")
+}
+
+test "a hose that's burned short keeps its pump, and its nozzle falls back" {
+  var player = Player.paused(1)
+  _ = (player.press_at(22, 8, "hp"), player.press_at(0, 0, ""))
+  before = player.play_to(106)
+  expect sign_at(before, 22, 8) == "P●" and before.contains("Hose 18")
+
+  after = player.play_to(107)
+  expect sign_at(after, 22, 9) == "P●" and after.count("P●") == 1
+  expect Line.crews.of(after) == " Free pumps 2  Hose 19  To build 0  Lava has burned a hose short."
 }
 
 // Runs the game until a hose is lost, and returns the line that has the news.

@@ -42,6 +42,16 @@ test "two hoses that lava has driven back along one line can each have a pump" {
   expect player.press("").count("P●") == 2
 }
 
+test "b and h say why they're refused" {
+  var player = Player.paused(1)
+  expect work(player.press_at(21, 9, "b")) == "0  There's a home there."
+  expect work(player.press_at(22, 2, "b")) == "0  Nothing can plug a vent."
+  expect work(player.press_at(10, 5, "hph")) == "0  A hose already ends there."
+  _ = player.press_at(11, 5, "hp")
+  expect player.press_at(12, 5, "hp").contains("Free pumps 0  Hose 0 ")
+  expect work(player.press_at(13, 5, "h")) == "0  Not enough hose. Take one up with x."
+}
+
 test "x levels a barrier of 9 m in 6 seconds, and then it can be built again" {
   var player = Player.paused(1)
   expect description(player.press_at(10, 5, "bbb")) == "Height 13.5 m"
@@ -111,6 +121,15 @@ test "a film of lava has a thickness, and once it has buried a barrier, x says s
   expect description(player.play_to(900)) == "Height 8.9 m, new rock <0.1 m"
   expect work(player.press("x")) == "0  Lava has hardened over that barrier."
   expect work(player.press("b")) == "1"
+}
+
+test "x takes up a hose on a buried barrier, and only then says that it's buried" {
+  var player = Player.paused(1)
+  _ = (player.press_at(23, 11, "bb"), player.play_to(900))
+  expect player.press("h").contains("Hose 20")
+  taken_up = player.press("x")
+  expect taken_up.contains("Hose 24") and work(taken_up) == "0"
+  expect work(player.press("x")) == "0  Lava has hardened over that barrier."
 }
 
 test "x finds nothing on rock that has buried no barrier" {

@@ -70,6 +70,18 @@ test "no water, lava or rock is said to measure nothing, though a height may" {
   expect describe(Cell { bedrock: thickness }) == "Height {rounded}"
 }
 
+test "the seismograph is flat at first, wild in the tremors, steady in a surge and faint in a lull" {
+  var player = Player.paused(1)
+  for (tick, bars) in [
+    (0, "▁▁▁▁▁▁▁▁▁▁"),
+    (49, "▇▃▄▄▃▅▇▃▄▅"),
+    (100, "▁▃▃▁▃▄▂▂▃▄"),
+    (390, "▁▁▁▁▁▂▁▂▂▁"),
+  ] {
+    expect Line.headline.of(player.play_to(tick)).contains(" {bars} ")
+  }
+}
+
 test "the headline says whether time is fast or paused" {
   var player = channel_with(0)
   for (keys, label) in [("", " HARBOR"), ("f", " FAST"), (" ", " PAUSED"), ("f ", " HARBOR")] {

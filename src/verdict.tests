@@ -124,3 +124,18 @@ test "however a game ends, the map gives its result and warns of nothing" (
   expect not map.contains("(!!)")
   expect player.press("\r") == verdict
 }
+
+test "after a game, q quits with no question, from the verdict or from the map" {
+  var player = Player.paused(4)
+  expect player.finish().contains("THE HARBOR IS LOST") and player.app.game.tick == 859
+  _ = player.press(each("", "\x1b"))
+  expect not player.press("q").contains("Leave the island?") and player.session.has_quit()
+}
+
+test "the new coast after the last one is coast 0" {
+  var player = Player.paused(4_294_967_295)
+  _ = (player.finish(), player.press("n"))
+  screen = player.finish()
+  expect screen.contains("THE HARBOR IS LOST") and player.app.game.tick == 899
+  expect screen.contains("Homes standing 36 of 36") and screen.contains("r retry coast 0 ")
+}

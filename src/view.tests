@@ -137,6 +137,16 @@ test "nothing on the screen moves in a pause, with lava running and the crews at
   expect player.app.game.land != game.land
 }
 
+test "showing or hiding the forecast leaves the speed as it was" {
+  var player = Player.paused(1)
+  _ = (player.press(" fv"), player.wait(10))
+  expect player.app.game.tick == 40
+  _ = player.press("v")
+  expect Line.headline.of(player.wait(10)).contains("FAST >>") and player.app.game.tick == 80
+  _ = (player.press("fv"), player.wait(10))
+  expect player.app.game.tick == 90
+}
+
 test "Tab goes round the nozzles" {
   var player = Player.running()
   _ = player.press("\tShddhW")

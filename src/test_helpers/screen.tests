@@ -68,3 +68,8 @@ pub fn description(screen: Str) -> Text { Line.survey.of(screen).trim().cut_text
 pub fn work(screen: Str) -> Text {
   (Line.crews.of(screen).cut_text("To build ").1 else panic("the count isn't shown")).trim()
 }
+
+// The two characters of the tile at this column and row, at 80 by 24.
+pub fn sign_at(screen: Str, column: Int, row: Int) -> Text {
+  screen.lines()[row + 1].char_list()[2 * column..2 * column + 2].map(char => "{char}").join("")
+}
