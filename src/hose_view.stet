@@ -3,8 +3,9 @@ import extra/tui { Frame, Style }
 import ./game { Game }
 import ./grid { Tile, tile_count }
 import ./hoses { Hose, is_in_reach }
+import ./noise { speckle }
 import ./palette { rgb }
-import ./picture { Picture, speckle }
+import ./picture { Picture }
 
 const wet = rgb(0x5ff2ff)
 const dry = rgb(0xe4e4e4)

@@ -3,6 +3,7 @@ import extra/tui { Frame, Style }
 import ./cell { meter }
 import ./grid { Tile, column_of, columns, nearest_tile, row_of, rows, tile_count }
 import ./land { Land }
+import ./noise { speckle }
 import ./palette { Material, Rgb }
 
 data Look { material: Material, color: Rgb, height: F64 }
@@ -74,13 +75,6 @@ fn look_of(land: Land, tile: Tile) -> Look {
   north = land.cells[nearest_tile(column_of(tile), row_of(tile) - 1)].surface()
   rise = F64(2 * cell.surface() - max(west, 0) - max(north, 0)) / F64(meter)
   Look { material, color: color.lit((1.05 + 0.045 * rise).clamp(0.7, 1.2)), height }
-}
-
-// Returns a number from 0 to 1 that looks random, but is always the same for these three.
-pub fn speckle(a: Int, b: Int, c: Int) -> F64 {
-  var hash = u32.wrap(a) *% 374_761_393 +% u32.wrap(b) *% 668_265_263 +% u32.wrap(c) *% 951_274_213
-  hash = (hash ^ (hash >> 13)) *% 1_274_126_177
-  F64(hash >> 22) / 1024.0
 }
 
 // Blends the four nearest tiles. Only those of one material count, which is water or else the

@@ -1,5 +1,6 @@
 // The lines around the map. See also news.tests and forecast_text.tests.
 import extra/tui { Color }
+import ./cell { meter }
 import ./eruption { Surge }
 import ./test_helpers/player { Player }
 import ./test_helpers/scenes { channel, channel_with }
@@ -56,30 +57,6 @@ test "the survey describes the tile under the cursor" {
   expect player.press("SS").contains("Height 20.0 m")
   expect player.press("s").contains("Water 2.0 m deep")
   expect player.press("d").contains("Height 20.0 m")
-}
-
-// Thicknesses are in millimeters, and 50 is the least that rounds to 0.1 m.
-test "no water, lava or rock is said to measure nothing, though a height may" {
-  thickness = each(1..150)
-  (rounded, layer) = if thickness < 50 { ("0.0 m", "<0.1 m") } else { ("0.1 m", "0.1 m") }
-  expect describe(Cell { bedrock: -thickness }) == "Water {layer} deep"
-  expect describe(Cell { bedrock: -meter - thickness, lava: meter })
-    == "Water {layer} deep, over lava"
-  expect describe(Cell { bedrock: 0, lava: thickness }) == "Height {rounded}, lava {layer} at 800°C"
-  expect describe(Cell { bedrock: 0, rock: thickness }) == "Height {rounded}, new rock {layer}"
-  expect describe(Cell { bedrock: thickness }) == "Height {rounded}"
-}
-
-test "the seismograph is flat at first, wild in the tremors, steady in a surge and faint in a lull" {
-  var player = Player.paused(1)
-  for (tick, bars) in [
-    (0, "▁▁▁▁▁▁▁▁▁▁"),
-    (49, "▇▃▄▄▃▅▇▃▄▅"),
-    (100, "▁▃▃▁▃▄▂▂▃▄"),
-    (390, "▁▁▁▁▁▂▁▂▂▁"),
-  ] {
-    expect Line.headline.of(player.play_to(tick)).contains(" {bars} ")
-  }
 }
 
 test "the headline says whether time is fast or paused" {

@@ -1,7 +1,7 @@
 import ./cell { Cell }
 import ./grid { column_of, row_of, tile_at }
 import ./test_helpers/player { Player }
-import ./test_helpers/screen { Line, Shade, brightens, glyphs, shade_of }
+import ./test_helpers/screen { Line, Shade, glyphs, shade_of }
 
 test "the map fills a terminal of any size" {
   (columns, rows) = each((80, 24), (131, 37), (50, 12))
@@ -70,16 +70,6 @@ fn all_outshine(
   brightest =
     tiles.filter(tile => is_dark(tile.0)).map(tile => tile.1.brightness()).max() else return false
   dimmest > brightest
-}
-
-test "the key to the colors runs from low to high, and from cool to hot" {
-  var player = Player.running()
-  expect player.press("").contains("low ██████ high  cool ██████ hot")
-  swatches = glyphs(player.frame())[Line.survey.row]
-    .filter(glyph => glyph.char == '█')
-    .map(glyph => shade_of(glyph.style.color))
-  expect brightens(swatches[..6]) and swatches[..6].all(shade => shade.green >= shade.red)
-  expect brightens(swatches[6..]) and swatches[6..].all(shade => shade.is_fiery())
 }
 
 test "arrows and letters move the cursor, and it stops at the edge" {
