@@ -10,6 +10,8 @@ data Look { material: Material, color: Rgb, height: F64 }
 
 data Pixel { color: Rgb, is_water: Bool }
 
+const material_count = Material.all.size
+
 // The ground is shaded in bands of this height, like the contours of a chart.
 const contour = 4.0 * F64(meter)
 
@@ -77,40 +79,36 @@ fn look_of(land: Land, tile: Tile) -> Look {
   Look { material, color: color.lit((1.05 + 0.045 * rise).clamp(0.7, 1.2)), height }
 }
 
-// Blends the four nearest tiles. Only those of one material count, which is water or else the
-// strongest on land, so a shore or the edge of a flow is rounded but stays sharp.
+// The four tiles around a pixel, from north west to south east, each with its weight. The weights
+// add up to 1, and the nearest tile has the most.
+type Corners = [(Look, F64); 4]
+
+// A pixel takes its color from the tiles of just one material, so a shore or the edge of a flow is
+// rounded but stays sharp.
 fn Picture.pixel(self, x: Int, y: Int) -> Pixel {
+  corners = @corners(x, y)
+  is_water = shows_water(corners)
+  material = if is_water { Material.water } else { strongest_land(corners) }
+  light = contour_light(material, corners) * @grain(material, x, y)
+  Pixel { color: blend(material, corners).lit(light), is_water }
+}
+
+fn Picture.corners(self, x: Int, y: Int) -> Corners {
   (across, down) = (@across[x], @down[y])
   column = across.floor().to_int_clamped(-1, columns)
   row = down.floor().to_int_clamped(-1, rows)
   (right, below) = (across - F64(column), down - F64(row))
-  corners = [
+  [
     (@looks[nearest_tile(column, row)], (1.0 - right) * (1.0 - below)),
     (@looks[nearest_tile(column + 1, row)], right * (1.0 - below)),
     (@looks[nearest_tile(column, row + 1)], (1.0 - right) * below),
     (@looks[nearest_tile(column + 1, row + 1)], right * below),
   ]
-
-  is_water = shows_water(corners)
-  var weights = [0.0; 5], colors = [palette.rgb(0); 5], strongest = Material.water
-  var height = 0.0
-  for (look, weight) in corners {
-    if weight <= 0.0 { continue }
-    height += look.height * weight
-    if (look.material is :water) != is_water { continue }
-    slot = Int(look.material)
-    weights[slot] += weight
-    colors[slot] = colors[slot].mixed(look.color, weight / weights[slot])
-    if weights[slot] > weights[Int(strongest)] { strongest = look.material }
-  }
-
-  band = if strongest is :soil | :rock { 0.9 + 0.16 * (height % contour) / contour } else { 1.0 }
-  Pixel { color: colors[Int(strongest)].lit(band * @grain(strongest, x, y)), is_water }
 }
 
 // Water has to outweigh all the land together. Two tiles of it that meet only at a corner don't add
 // up, so the land is drawn between them.
-fn shows_water(corners: [(Look, F64); 4]) -> Bool {
+fn shows_water(corners: Corners) -> Bool {
   var weights = [0.0; 4]
   for at, (look, weight) in corners {
     if look.material is :water { weights[at] = weight }
@@ -122,6 +120,39 @@ fn shows_water(corners: [(Look, F64); 4]) -> Bool {
   (falling, rising) = (north_west + south_east, north_east + south_west)
   if falling > 0.0 and rising > 0.0 { return falling + rising > 0.5 }
   max(max(north_west, south_east), max(north_east, south_west)) > 0.5
+}
+
+// The material, other than water, whose tiles weigh the most. A tie goes to the first to get there.
+fn strongest_land(corners: Corners) -> Material {
+  // Water is given no weight here, so it stands for "none yet", and any land takes its place.
+  var weights = [0.0; material_count], strongest = Material.water
+  for (look, weight) in corners {
+    if look.material is :water { continue }
+    weights[Int(look.material)] += weight
+    if weights[Int(look.material)] > weights[Int(strongest)] { strongest = look.material }
+  }
+
+  strongest
+}
+
+// The average color of the tiles of this material, by weight.
+fn blend(material: Material, corners: Corners) -> Rgb {
+  var color = palette.rgb(0), total = 0.0
+  for (look, weight) in corners {
+    if look.material != material or weight <= 0.0 { continue }
+    total += weight
+    color = color.mixed(look.color, weight / total)
+  }
+
+  color
+}
+
+// Soil and rock get lighter toward the top of each band of height.
+fn contour_light(material: Material, corners: Corners) -> F64 {
+  if material is not (:soil | :rock) { return 1.0 }
+  var height = 0.0
+  for (look, weight) in corners { height += look.height * weight }
+  0.9 + 0.16 * (height % contour) / contour
 }
 
 fn Picture.grain(self, material: Material, x: Int, y: Int) -> F64 {
