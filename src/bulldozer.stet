@@ -18,8 +18,9 @@ pub type Bulldozer { pub readonly jobs: List<Job> = [], progress: Size = 0 }
 
 pub fn Bulldozer.new() -> Bulldozer { Bulldozer {} }
 
-// The site of each job, in turn.
-pub fn Bulldozer.sites(self) -> List<Tile> { @jobs.map(job => job.site) }
+pub fn Bulldozer.has_job_at(self, tile: Tile) -> Bool { @jobs.any(job => job.site == tile) }
+
+pub fn Bulldozer.job_count_at(self, tile: Tile) -> Size { @jobs.count(job => job.site == tile) }
 
 pub fn Bulldozer.order_lift(edit self, land: Land, tile: Tile) {
   cell = land.cells[tile]
@@ -27,17 +28,18 @@ pub fn Bulldozer.order_lift(edit self, land: Land, tile: Tile) {
   if cell.lava > 0 { fail Refusal.on_lava }
   if @jobs.has(Job { task: :level, site: tile }) { fail Refusal.coming_down }
 
-  planned = cell.barrier + lift * @jobs.count(job => job.site == tile)
+  planned = cell.barrier + lift * @job_count_at(tile)
   if planned + lift > max_barrier { fail Refusal.high_enough }
   @jobs.push(Job { task: :raise, site: tile })
 }
 
 // A barrier that lava has hardened over can't be leveled, since rock stays where it is.
 pub fn Bulldozer.order_leveling(edit self, land: Land, tile: Tile) {
+  require land.cells[tile].has_barrier()
+
   cell = land.cells[tile]
-  if cell.earth > 0 and cell.lava > 0 { fail Refusal.on_lava }
-  if cell.earth > 0 and cell.barrier == 0 { fail Refusal.buried }
-  if cell.barrier == 0 { fail Refusal.nothing_there }
+  if cell.lava > 0 { fail Refusal.on_lava }
+  if cell.is_barrier_buried() { fail Refusal.buried }
   @jobs.push(Job { task: :level, site: tile })
 }
 

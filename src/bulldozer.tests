@@ -3,6 +3,7 @@ import ./coast { Coast }
 import ./eruption { ticks_per_second }
 import ./game { Game }
 import ./grid { tile_count }
+import ./test_helpers/queue { site_of_each_job }
 import ./test_helpers/terrain { beside_valley, harden }
 
 // Only tile 0 is water.
@@ -48,7 +49,7 @@ test "a site that lava reaches is given up, and the work on it doesn't carry ove
   _ = bulldozer.work_for(edit land, ticks_per_job - 1)
   land.erupt(5, 1)
   expect bulldozer.work_for(edit land, ticks_per_job - 1) == [:site_overrun]
-  expect bulldozer.sites() == [6] and land.cells.all(cell => cell.earth == 0)
+  expect site_of_each_job(bulldozer) == [6] and land.cells.all(cell => cell.earth == 0)
 }
 
 test "a barrier that lava has buried can be built on again" {
@@ -76,7 +77,7 @@ test "it can build on new land that lava has made in the sea" {
   land.erupt(0, 1)
   harden(edit land)
   bulldozer.order_lift(land, 0)
-  expect bulldozer.sites() == [0]
+  expect site_of_each_job(bulldozer) == [0]
 }
 
 test "leveling takes 6 seconds, however high the barrier is, and it stands whole until then" {
@@ -97,7 +98,7 @@ test "a barrier that's coming down can't be raised, even while that waits its tu
   bulldozer.order_leveling(land, 5)
   expect bulldozer.order_lift(land, 5) fails :coming_down
   bulldozer.order_lift(land, 6)
-  expect bulldozer.sites() == [6, 5, 6]
+  expect site_of_each_job(bulldozer) == [6, 5, 6]
 }
 
 test "lava that comes in the last tick stops a leveling, and the work on it doesn't carry over" {
@@ -111,16 +112,8 @@ test "lava that comes in the last tick stops a leveling, and the work on it does
   land.erupt(5, 1)
   overrun = land
   expect bulldozer.work_for(edit land, ticks_per_job - 1) == [:site_overrun]
-  expect bulldozer.sites() == [6] and land == overrun
+  expect site_of_each_job(bulldozer) == [6] and land == overrun
   expect bulldozer.order_leveling(land, 5) fails :on_lava
-}
-
-test "there's nothing to level on bare ground, water, lava or rock" {
-  var land = field(), bulldozer = Bulldozer.new()
-  land.erupt(5, 4000)
-  harden(edit land)
-  land.erupt(6, 4000)
-  expect bulldozer.order_leveling(land, each(0, 5, 6, 7)) fails :nothing_there
 }
 
 test "a barrier that lava has buried can't be leveled" {
@@ -144,44 +137,6 @@ test "leveling leaves rock where it is, on land, in the sea or over an older bar
   bulldozer.order_leveling(land, tile)
   _ = bulldozer.work_for(edit land, ticks_per_job)
   expect land == hardened
-}
-
-type Happening = built | flooded | hardened | leveled
-
-// What a player who had watched these things happen to a tile would expect to hear.
-test "whatever a tile has been through, a leveling that's refused gives the true reason" {
-  var land = field(), bulldozer = Bulldozer.new()
-  var is_standing = false, is_buried = false, is_molten = false
-  for _ in 0..5 {
-    match each(Happening.all) {
-      :built if not is_molten => {
-        land.pile_earth(5, lift)
-        is_standing = true
-      }
-      :leveled if not is_molten => {
-        land.level(5)
-        is_standing = false
-      }
-      :flooded => {
-        land.erupt(5, 32)
-        is_molten = true
-      }
-      :hardened if is_molten => {
-        harden(edit land)
-        (is_buried, is_standing, is_molten) = (is_buried or is_standing, false, false)
-      }
-      else => {}
-    }
-  }
-
-  var reason = ""
-  bulldozer.order_leveling(land, 5) catch refusal { reason = refusal.message }
-  expect reason == match (is_molten, is_standing, is_buried) {
-    (true, true, _) | (true, _, true) => "No crew can work on molten lava."
-    (false, true, _) => ""
-    (false, false, true) => "Lava has hardened over that barrier."
-    (_, false, false) => "There's no hose or order there."
-  }
 }
 
 // The bulldozer by the book. It shares no code with the game's, and its heights are in millimeters.
@@ -267,7 +222,7 @@ test "the ground is as the book says at every tick, as barriers go up, come down
     }
 
     ledger.advance(edit game)
-    expect game.bulldozer.sites() == ledger.queue.map(order => order.0)
+    expect site_of_each_job(game.bulldozer) == ledger.queue.map(order => order.0)
     for tile, cell in game.land.cells {
       if cell.earth != ledger.standing[tile] + ledger.buried[tile]
           or cell.barrier != ledger.standing[tile] {

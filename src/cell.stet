@@ -29,6 +29,13 @@ pub fn Cell.surface(self) -> Int { @floor() + @lava }
 // Lava that's creeping along the seabed doesn't stop a boat until it breaks the surface.
 pub fn Cell.is_open_water(self) -> Bool { @surface() < 0 }
 
+// Whether a barrier has been built here and not leveled. It may be standing, buried, or some of
+// each.
+pub fn Cell.has_barrier(self) -> Bool { @earth > 0 }
+
+// Whether lava has hardened over all of the barrier that's here.
+pub fn Cell.is_barrier_buried(self) -> Bool { @has_barrier() and @barrier == 0 }
+
 // Lava stands still until its depth times its drop, in square millimeters, passes its strength.
 const hot_strength = 900_000
 const strength_per_lost_heat = 450

@@ -163,7 +163,7 @@ fn events_between(before: Game, after: Game) -> List<Event> {
     now = after.land.cells[tile]
     if was.lava == 0 and (now.lava > 0 or now.rock > was.rock) {
       events.push(:lava_arrives(tile))
-      if before.bulldozer.sites().has(tile) { events.push(:site_overrun(tile)) }
+      if before.bulldozer.has_job_at(tile) { events.push(:site_overrun(tile)) }
     }
   }
 
@@ -227,7 +227,8 @@ pub fn Forecast.cut_nozzles(self, game: Game) -> List<Tile> {
   nozzles.filter(tile => @ticks_until(:hose_cut(tile)) is not none)
 }
 
-// The sites that lava will overrun before all of their orders are done, once for each order.
+// The sites that lava will overrun before all of their orders are done.
 pub fn Forecast.overrun_sites(self, game: Game) -> List<Tile> {
-  game.bulldozer.sites().filter(tile => @ticks_until(:site_overrun(tile)) is not none)
+  sites = Set.of(game.bulldozer.jobs.map(job => job.site)).keys()
+  sites.filter(tile => @ticks_until(:site_overrun(tile)) is not none)
 }

@@ -3,6 +3,7 @@ import ./coast { Coast }
 import ./eruption { Eruption }
 import ./game { Order }
 import ./grid { tile_at }
+import ./test_helpers/queue { site_of_each_job }
 import ./test_helpers/terrain { valley_column }
 
 // What a player would see by leaving the game alone. It shares no code with the forecast, and its
@@ -41,11 +42,11 @@ fn witness(start: Game) -> Witnessed {
 
   // An order that's no longer waiting has put 3 m of earth on its site, taken the barrier off it or
   // been dropped.
-  seen.sites = start.bulldozer.sites().filter(site => {
+  seen.sites = Set.of(site_of_each_job(start.bulldozer)).keys().filter(site => {
     added = game.land.cells[site].earth - start.land.cells[site].earth
     done = if added < 0 { 1 } else { added / 3000 }
-    waiting = game.bulldozer.sites().count(each => each == site)
-    done + waiting < start.bulldozer.sites().count(each => each == site)
+    waiting = site_of_each_job(game.bulldozer).count(each => each == site)
+    done + waiting < site_of_each_job(start.bulldozer).count(each => each == site)
   })
 
   if game.outcome() is some(outcome) { seen.verdict = Verdict { outcome, score: game.score() } }

@@ -35,7 +35,7 @@ pub fn draw(edit frame: Frame, picture: Picture, game: Game, forecast: Forecast)
     if arrival is none and not doomed.has(tile) { continue }
 
     // A nozzle and a site on one tile have a character each, and one may outlast the other.
-    is_shared = game.hoses.has_nozzle_at(tile) and game.bulldozer.sites().has(tile)
+    is_shared = game.hoses.has_nozzle_at(tile) and game.bulldozer.has_job_at(tile)
     is_doomed = if is_shared { [cut.has(tile), overrun.has(tile)] } else { [doomed.has(tile); 2] }
 
     place = picture.place_of(tile)

@@ -3,6 +3,7 @@ import random
 import ./eruption { Surge }
 import ./grid { Tile, column_of, row_of, tile_at, tile_count }
 import ./test_helpers/player { Player }
+import ./test_helpers/queue { site_of_each_job }
 import ./test_helpers/scenes { channel_with }
 import ./test_helpers/screen { Glyph, glyphs, shade_of }
 import ./test_helpers/terrain { valley_column }
@@ -254,7 +255,7 @@ test "in a busy game, every mark shows, and hides nothing that matters" (seed: u
 fn check_signs(edit player: Player) {
   seen = look_from_afar(edit player)
   (game, forecast) = (player.app.game, player.app.forecast)
-  (nozzles, sites) = (game.hoses.lines.map(hose => hose.nozzle()), game.bulldozer.sites())
+  (nozzles, sites) = (game.hoses.lines.map(hose => hose.nozzle()), site_of_each_job(game.bulldozer))
   for tile in nozzles + sites {
     (text, is_black) = seen.sign_on(tile)
     is_cut = forecast.cut_nozzles(game).has(tile)

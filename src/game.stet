@@ -141,9 +141,11 @@ pub fn Game.give(edit self, order: Order, tile: Tile) {
     }
     :hose => @hoses.lay(@land, tile)
     :pump => @hoses.switch_pump(tile)
-    :take_back if @bulldozer.sites().has(tile) => @bulldozer.cancel(tile)
-    :take_back if @hoses.lines.any(hose => hose.path.has(tile)) => @hoses.take_up(tile)
-    :take_back => @bulldozer.order_leveling(@land, tile)
+    // Taking back undoes just one thing, which is the first of these that's on the tile.
+    :take_back if @bulldozer.has_job_at(tile) => @bulldozer.cancel(tile)
+    :take_back if @hoses.index_at(tile) is some(index) => @hoses.take_up(index)
+    :take_back if @land.cells[tile].has_barrier() => @bulldozer.order_leveling(@land, tile)
+    :take_back => fail Refusal.nothing_there
   }
 }
 

@@ -1,5 +1,6 @@
 import ./grid { tile_count }
-import ./test_helpers/terrain { beside_valley }
+import ./test_helpers/queue { site_of_each_job }
+import ./test_helpers/terrain { beside_valley, harden }
 
 fn Game.run(edit self, ticks: Int) {
   for _ in 0..ticks { _ = @advance() }
@@ -84,7 +85,7 @@ test "a barrier can go where a home has burned" {
   game.run(1000)
   expect not game.homes[0].is_standing
   game.give(:barrier, 1)
-  expect game.bulldozer.sites() == [1]
+  expect site_of_each_job(game.bulldozer) == [1]
 }
 
 test "taking back cancels a tile's barrier orders first, its hose next, and then levels its barrier" {
@@ -109,6 +110,52 @@ test "a hose that only crosses a barrier is taken up before that's leveled" {
   game.give(:hose, 660)
   game.give(:take_back, 700)
   expect game.hoses.lines.is_empty() and game.bulldozer.jobs.is_empty()
+}
+
+test "there's nothing to take back on bare ground, water, lava or rock" {
+  var game = plain([])
+  game.land.erupt(5, 4000)
+  harden(edit game.land)
+  game.land.erupt(6, 4000)
+  expect game.give(:take_back, each(790, 5, 6, 7)) fails :nothing_there
+}
+
+type Happening = built | flooded | hardened | leveled
+
+// What a player who had watched these things happen to a tile would expect to hear.
+test "whatever a tile has been through, taking back that's refused gives the true reason" {
+  var game = plain([])
+  var is_standing = false, is_buried = false, is_molten = false
+  for _ in 0..5 {
+    match each(Happening.all) {
+      :built if not is_molten => {
+        game.land.pile_earth(5, 3000)
+        is_standing = true
+      }
+      :leveled if not is_molten => {
+        game.land.level(5)
+        is_standing = false
+      }
+      :flooded => {
+        game.land.erupt(5, 32)
+        is_molten = true
+      }
+      :hardened if is_molten => {
+        harden(edit game.land)
+        (is_buried, is_standing, is_molten) = (is_buried or is_standing, false, false)
+      }
+      else => {}
+    }
+  }
+
+  var reason = ""
+  game.give(:take_back, 5) catch refusal { reason = refusal.message }
+  expect reason == match (is_molten, is_standing, is_buried) {
+    (true, true, _) | (true, _, true) => "No crew can work on molten lava."
+    (false, true, _) => ""
+    (false, false, true) => "Lava has hardened over that barrier."
+    (_, false, false) => "There's no hose or order there."
+  }
 }
 
 test "a low barrier is overtopped, and a higher one saves the home behind it" {

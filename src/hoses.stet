@@ -95,7 +95,7 @@ pub fn Hoses.lay(edit self, land: Land, nozzle: Tile) {
 }
 
 // Where hoses overlap, an order goes to one that ends on the tile, and then to one with a pump.
-fn Hoses.index_at(self, tile: Tile) -> Size? {
+pub fn Hoses.index_at(self, tile: Tile) -> Size? {
   index =
     try @lines.find_max_by(hose => (hose.path.has(tile), hose.nozzle() == tile, hose.has_pump))
   if @lines[index].path.has(tile) { index } else { none }
@@ -115,9 +115,10 @@ pub fn Hoses.switch_pump(edit self, tile: Tile) {
   @lines[index].has_pump = not @lines[index].has_pump
 }
 
-// Puts the hose at this tile back in store, with its pump.
-pub fn Hoses.take_up(edit self, tile: Tile) {
-  index = @index_at(tile) else fail Refusal.nothing_there
+// Puts this one of the lines back in store, with its pump.
+pub fn Hoses.take_up(edit self, index: Size) {
+  require index < @lines.size
+
   @lines.remove(index)
 }
 

@@ -12,6 +12,10 @@ fn Hoses.work_for(edit self, land: Land, ticks: Int) -> List<Setback> {
   setbacks
 }
 
+fn Hoses.take_up_at(edit self, tile: Tile) {
+  @take_up(@index_at(tile) else panic("there's no hose on tile {tile}"))
+}
+
 // A hose from the sea down to column 5 of row 4, which is already spraying.
 fn one_jet() -> Hoses {
   var hoses = Hoses.new()
@@ -61,7 +65,7 @@ test "the stock of hose runs out, until some is taken up" {
   var hoses = Hoses.new()
   for column in [1, 2] { hoses.lay(shore(), tile_at(column, hose_stock / 2)) }
   expect hoses.lay(shore(), 45) fails :out_of_hose
-  hoses.take_up(41)
+  hoses.take_up_at(41)
   hoses.lay(shore(), 45)
   expect hoses.lines.map(hose => hose.path[0]) == [2, 5]
 }
@@ -80,7 +84,7 @@ test "a fourth hose has to wait for a pump to be freed, and jets add up" {
 test "an order goes to the hose that ends on the tile" {
   var hoses = one_jet()
   hoses.lay(shore(), tile_at(5, 2))
-  hoses.take_up(tile_at(5, 2))
+  hoses.take_up_at(tile_at(5, 2))
   expect hoses.lines == one_jet().lines
 }
 
@@ -89,7 +93,7 @@ test "where two hoses pass, an order goes to the one that has a pump" {
   for row in [3, 4] { hoses.lay(shore(), tile_at(5, row)) }
   (pumped, idle) = each((3, 4), (4, 3))
   hoses.switch_pump(tile_at(5, pumped))
-  hoses.take_up(tile_at(5, 1))
+  hoses.take_up_at(tile_at(5, 1))
   expect hoses.lines.map(hose => hose.nozzle()) == [tile_at(5, idle)]
 }
 

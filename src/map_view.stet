@@ -76,10 +76,9 @@ fn draw_fissure(edit frame: Frame, picture: Picture, game: Game) {
 // Each site shows how many lifts it's waiting for, or that it's coming down. The bulldozer is at
 // the first, and hides its left half. A nozzle on the tile keeps that half for itself.
 fn draw_barrier_sites(edit frame: Frame, picture: Picture, game: Game) {
-  sites = game.bulldozer.sites()
   for job in game.bulldozer.jobs {
     (left, right) = match job.task {
-      :raise => ("+", "{sites.count(each => each == job.site)}")
+      :raise => ("+", "{game.bulldozer.job_count_at(job.site)}")
       :level => ("↓", "↓")
     }
 
@@ -90,7 +89,7 @@ fn draw_barrier_sites(edit frame: Frame, picture: Picture, game: Game) {
     }
   }
 
-  if sites.first() is some(site) and not game.hoses.has_nozzle_at(site) {
+  if game.bulldozer.jobs.first()?.site is some(site) and not game.hoses.has_nozzle_at(site) {
     picture.mark(edit frame, site, if game.tick / 3 % 2 == 0 { "▚" } else { "▞" }, alarm)
   }
 }

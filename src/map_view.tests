@@ -1,6 +1,7 @@
 // Where things are drawn. At 80 by 24, tile (x, y) begins at column 2x of row y + 1.
 import ./grid { tile_at }
 import ./test_helpers/player { Player }
+import ./test_helpers/queue { site_of_each_job }
 import ./test_helpers/scenes { plain_by_the_sea }
 import ./test_helpers/screen { glyphs, places_of, sign_at }
 
@@ -54,7 +55,8 @@ test "the cursor, a barrier site and a hose are drawn on the tiles that the orde
   var player = plain_by_the_sea()
   _ = player.press("bdbbSshp")
   screen = player.play_to(20)
-  expect player.app.game.bulldozer.sites() == [tile_at(20, 6), tile_at(21, 6), tile_at(21, 6)]
+  expect site_of_each_job(player.app.game.bulldozer)
+    == [tile_at(20, 6), tile_at(21, 6), tile_at(21, 6)]
   expect places_of(screen, "▚1+2") == [(40, 7)]
   expect player.app.game.hoses.lines[0].nozzle() == tile_at(21, 12)
   expect places_of(screen, "[P●]") == [(41, 13)] and places_of(screen, "┃") == [(42, 14), (42, 15)]

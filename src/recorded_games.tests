@@ -6,6 +6,7 @@
 // why in the commit. Any other failure here is a bug.
 import random
 import ./game { Game, Order }
+import ./test_helpers/queue { site_of_each_job }
 import ./test_helpers/terrain { beside_valley }
 
 // Plays a game of random orders, none of which is for leveling, and sums up how it went: the land,
@@ -18,7 +19,7 @@ fn fingerprint(seed: u32) -> Int {
     for _ in 0..3 {
       order = Order.all[rng.below(4)]
       is_ordered =
-        game.bulldozer.sites().has(tile) or game.hoses.lines.any(hose => hose.path.has(tile))
+        game.bulldozer.has_job_at(tile) or game.hoses.lines.any(hose => hose.path.has(tile))
       if order == :take_back and not is_ordered and game.land.cells[tile].earth > 0 { continue }
       game.give(order, tile) catch refusal { facts.push(refusal.message.size) }
     }
@@ -27,7 +28,7 @@ fn fingerprint(seed: u32) -> Int {
       facts.extend(game.advance().map(setback => setback.message.size))
     }
 
-    facts.extend(game.bulldozer.sites().map(site => Int(site)))
+    facts.extend(site_of_each_job(game.bulldozer).map(site => Int(site)))
     facts.extend([game.tick, game.score(), game.hoses.free_length(), game.hoses.free_pumps()])
     for cell in game.land.cells {
       facts.extend([cell.earth, cell.barrier, cell.rock, cell.lava, cell.heat])
