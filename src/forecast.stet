@@ -201,6 +201,13 @@ pub fn Forecast.ticks_until(self, event: Event) -> Size? {
   1 + try @ticks.find_where(events => events.has(event))
 }
 
+// All that will happen, at whatever time.
+pub fn Forecast.all_events(self) -> Set<Event> {
+  var all = Set<Event>()
+  for events in @ticks { all.extend(events) }
+  all
+}
+
 // For each tile that has no molten lava now, the ticks until lava gets there, if it will.
 pub fn Forecast.arrivals(self, game: Game) -> List<Size?> {
   claim result.size == tile_count
@@ -219,16 +226,4 @@ pub fn Forecast.arrivals(self, game: Game) -> List<Size?> {
 // The tiles of the homes that will burn.
 pub fn Forecast.burning_homes(self, game: Game) -> List<Tile> {
   game.homes.map(home => home.tile).filter(tile => @ticks_until(:home_burns(tile)) is not none)
-}
-
-// The nozzles whose hose will be cut back or lost.
-pub fn Forecast.cut_nozzles(self, game: Game) -> List<Tile> {
-  nozzles = game.hoses.lines.map(hose => hose.nozzle())
-  nozzles.filter(tile => @ticks_until(:hose_cut(tile)) is not none)
-}
-
-// The sites that lava will overrun before all of their orders are done.
-pub fn Forecast.overrun_sites(self, game: Game) -> List<Tile> {
-  sites = Set.of(game.bulldozer.jobs.map(job => job.site)).keys()
-  sites.filter(tile => @ticks_until(:site_overrun(tile)) is not none)
 }

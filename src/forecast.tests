@@ -3,6 +3,7 @@ import ./coast { Coast }
 import ./eruption { Eruption }
 import ./game { Order }
 import ./grid { tile_at }
+import ./test_helpers/dangers { cut_nozzles, overrun_sites }
 import ./test_helpers/queue { site_of_each_job }
 import ./test_helpers/terrain { valley_column }
 
@@ -58,8 +59,8 @@ fn check_comes_true(forecast: Forecast, game: Game) {
   expect forecast.span() == seen.span and forecast.verdict == seen.verdict
   expect forecast.arrivals(game) == seen.arrivals
   expect forecast.burning_homes(game) == seen.homes
-  expect forecast.cut_nozzles(game) == seen.nozzles
-  expect forecast.overrun_sites(game) == seen.sites
+  expect cut_nozzles(forecast, game) == seen.nozzles
+  expect overrun_sites(forecast, game) == seen.sites
   if game.passage is :open(_) { expect forecast.ticks_until(:channel_closes) == seen.closing }
 }
 

@@ -2,6 +2,7 @@
 import random
 import ./eruption { Surge }
 import ./grid { Tile, column_of, row_of, tile_at, tile_count }
+import ./test_helpers/dangers { cut_nozzles, overrun_sites }
 import ./test_helpers/player { Player }
 import ./test_helpers/queue { site_of_each_job }
 import ./test_helpers/scenes { channel_with }
@@ -220,7 +221,8 @@ fn keeps_ground(was: Glyph, now: Glyph) -> Bool {
 fn check_screen(edit player: Player) {
   seen = look(edit player)
   (game, forecast) = (player.app.game, player.app.forecast)
-  doomed = forecast.burning_homes(game) + forecast.cut_nozzles(game) + forecast.overrun_sites(game)
+  doomed =
+    forecast.burning_homes(game) + cut_nozzles(forecast, game) + overrun_sites(forecast, game)
   expect Set.of(seen.standing_out()) == Set.of(doomed)
   for tile, arrival in forecast.arrivals(game) {
     expect seen.mark_on(tile)
@@ -258,8 +260,8 @@ fn check_signs(edit player: Player) {
   (nozzles, sites) = (game.hoses.lines.map(hose => hose.nozzle()), site_of_each_job(game.bulldozer))
   for tile in nozzles + sites {
     (text, is_black) = seen.sign_on(tile)
-    is_cut = forecast.cut_nozzles(game).has(tile)
-    is_overrun = forecast.overrun_sites(game).has(tile)
+    is_cut = cut_nozzles(forecast, game).has(tile)
+    is_overrun = overrun_sites(forecast, game).has(tile)
     if game.hoses.lines.first_where(each => each.nozzle() == tile) is some(hose) {
       expect text.starts_with(if hose.has_pump { "P" } else { "H" }) and is_black[0] == is_cut
     }

@@ -5,6 +5,8 @@ import ./test_helpers/queue { site_of_each_job }
 import ./test_helpers/scenes { plain_by_the_sea }
 import ./test_helpers/screen { glyphs, places_of, sign_at }
 
+const spark_signs = ["*'", "°*", "'°", "**"]
+
 test "the vent that flashes before each surge is the one that then erupts" {
   var player = plain_by_the_sea()
   for index, (column, row) in [(10, 3), (30, 5), (4, 9), (10, 3)] {
@@ -18,7 +20,7 @@ test "the vent that flashes before each surge is the one that then erupts" {
     erupting = player.play_to(start + 1)
     expect player.app.game.land.cells[tile_at(column, row)].heat > 9800
     expect places_of(erupting, "(!!)").is_empty()
-    expect sparks.flat_map(spark => places_of(erupting, spark)) == [(2 * column, row)]
+    expect spark_signs.flat_map(spark => places_of(erupting, spark)) == [(2 * column, row)]
     expect erupting.contains("Surge {index + 1} of 4, 2s to go")
   }
 }
@@ -29,7 +31,7 @@ test "no vent flashes or throws sparks between surges, or after the last" {
   screen = player.play_to(tick)
   expect screen.contains(forecast)
   expect places_of(screen, "/\\") == [(20, 4), (60, 6), (8, 10)]
-  expect sparks.all(spark => places_of(screen, spark).is_empty())
+  expect spark_signs.all(spark => places_of(screen, spark).is_empty())
 }
 
 test "the warning does flash" {

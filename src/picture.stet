@@ -8,6 +8,9 @@ import ./palette { Material, Rgb }
 
 data Look { material: Material, color: Rgb, height: F64 }
 
+// A column and a row of the frame.
+pub type Place = (Int, Int)
+
 data Pixel { color: Rgb, is_water: Bool }
 
 const material_count = Material.all.size
@@ -26,6 +29,7 @@ pub type Picture {
   down: List<F64>,
   left: Int,
   top: Int,
+  frame_size: (Int, Int),
   tick: Size,
 }
 
@@ -41,6 +45,7 @@ pub fn Picture.new(land: Land, frame: Frame, focus: Tile, tick: Size) -> Picture
     down: positions(2 * height, rows, row => 2 * middle_row(row, height)),
     left: (2 * column_of(focus) + 1 - frame.columns / 2).clamp(0, width - frame.columns),
     top: (row_of(focus) - frame.rows / 2).clamp(0, height - frame.rows),
+    frame_size: (frame.columns, frame.rows),
     tick,
   }
 }
@@ -52,8 +57,8 @@ fn middle_column(column: Int, width: Int) -> Int {
 
 fn middle_row(row: Int, height: Int) -> Int { (2 * row + 1) * height / (2 * rows) }
 
-// Spreads a line of pixels over a line of tiles. Marks are written on the two pixels that begin at
-// a tile's `middle`, so those are kept within a quarter of a tile of it. A mark then stands on its
+// Spreads a line of pixels over a line of tiles. Signs are written on the two pixels that begin at
+// a tile's `middle`, so those are kept within a quarter of a tile of it. A sign then stands on its
 // own tile's ground, and can't join water or part it.
 fn positions(pixels: Int, tiles: Int, middle: fn(Int) -> Int) -> List<F64> {
   var line = List.filled_by(pixels, pixel => (F64(pixel) + 0.5) * F64(tiles) / F64(pixels) - 0.5)
@@ -167,40 +172,38 @@ fn Picture.grain(self, material: Material, x: Int, y: Int) -> F64 {
 pub fn Picture.paint(self, edit frame: Frame) {
   for row in 0..frame.rows {
     for column in 0..frame.columns {
-      (x, y) = (@left + column, 2 * (@top + row))
-      style = Style {
-        color: @pixel(x, y).color.color(),
-        background: @pixel(x, y + 1).color.color(),
-      }
-
+      (upper, lower) = @pixels_at((column, row))
+      style = Style { color: upper.color.color(), background: lower.color.color() }
       frame.put(column, row, "▀", style)
     }
   }
 }
 
 // Returns where in the frame the two characters at the middle of a tile begin.
-pub fn Picture.place_of(self, tile: Tile) -> (Int, Int) {
+pub fn Picture.place_of(self, tile: Tile) -> Place {
   (middle_column(column_of(tile), @width) - @left, middle_row(row_of(tile), @height) - @top)
 }
 
-// Writes over the land, and keeps its colors behind the text. On a shore it keeps only the land's,
-// since a blend could pass for water.
-pub fn Picture.write(self, edit frame: Frame, place: (Int, Int), text: Str, ink: Rgb) {
-  for offset, char in text.char_list() {
-    (column, row) = (place.0 + offset, place.1)
-    if not (0 <= column < frame.columns and 0 <= row < frame.rows) { continue }
-    (x, y) = (@left + column, 2 * (@top + row))
-    (upper, lower) = (@pixel(x, y), @pixel(x, y + 1))
-    behind = match (upper.is_water, lower.is_water) {
-      (true, false) => lower.color
-      (false, true) => upper.color
-      else => upper.color.mixed(lower.color, 0.5)
-    }
-
-    frame.put(column, row, "{char}", Style { color: ink.color(), background: behind.color() })
-  }
+pub fn Picture.is_in_sight(self, place: Place) -> Bool {
+  0 <= place.0 < @frame_size.0 and 0 <= place.1 < @frame_size.1
 }
 
-pub fn Picture.mark(self, edit frame: Frame, tile: Tile, text: Str, ink: Rgb) {
-  @write(edit frame, @place_of(tile), text, ink)
+// The upper and the lower half of a character that's in sight.
+fn Picture.pixels_at(self, place: Place) -> (Pixel, Pixel) {
+  (x, y) = (@left + place.0, 2 * (@top + place.1))
+  (@pixel(x, y), @pixel(x, y + 1))
+}
+
+// The background of the character that `paint` puts here.
+pub fn Picture.bare_background(self, place: Place) -> Rgb { @pixels_at(place).1.color }
+
+// A sign has room for one color behind it. On a shore that's the land's, since a blend could pass
+// for water.
+pub fn Picture.ground_behind_sign(self, place: Place) -> Rgb {
+  (upper, lower) = @pixels_at(place)
+  match (upper.is_water, lower.is_water) {
+    (true, false) => lower.color
+    (false, true) => upper.color
+    else => upper.color.mixed(lower.color, 0.5)
+  }
 }

@@ -4,6 +4,7 @@ import extra/tui { Frame }
 import ./cell { meter }
 import ./grid { Tile, column_of, columns, row_of, rows, tile_count }
 import ./land { Land }
+import ./overlay { Overlay, Pen }
 import ./palette { rgb }
 import ./picture { Picture }
 import ./test_helpers/player { Player }
@@ -121,19 +122,20 @@ fn patchwork(edit rng: random.Rng) -> Land {
   land
 }
 
-// Draws a patchwork, and writes on this share of its characters, as marks and hoses do. The blue
+// Draws a patchwork, and writes on this share of its characters, as signs and hoses do. The blue
 // has to lead just where a boat could go.
 fn check_patchwork(seed: u32, size: (Int, Int), written: F64) {
   var rng = random.new(seed), frame = Frame.new(size)
   land = patchwork(edit rng)
-  picture = Picture.new(land, frame, 0, 0)
-  picture.paint(edit frame)
+  var overlay = Overlay.new(Picture.new(land, frame, 0, 0))
+  dot = Pen { ink: rgb(0) }.sign("·")
   for row in 0..frame.rows {
     for column in 0..frame.columns {
-      if rng.chance(written) { picture.write(edit frame, (column, row), "·", rgb(0)) }
+      if rng.chance(written) { overlay.put((column, row), dot) }
     }
   }
 
+  overlay.draw(edit frame)
   drawn = Chart.of(glyphs(frame))
   truth = Chart.new(columns, rows, land.cells.map(cell => cell.surface() < 0))
   (links, true_links) = (drawn.links(), truth.links())
