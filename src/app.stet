@@ -7,7 +7,8 @@ import ./orders { Setback }
 const fast_ticks_per_beat = 4
 const notice_beats = 40
 
-pub data Notice { text: Text, is_urgent: Bool = false, beats_left: Size = notice_beats }
+// A notice that `is_pinned` gives way to no setback but another of its kind.
+pub data Notice { text: Text, is_pinned: Bool = false, beats_left: Size = notice_beats }
 
 // The briefing opens the program, and `help` is the same page when the player asks for it.
 pub type Dialog = briefing | help | quitting | verdict
@@ -91,9 +92,9 @@ pub fn App.beat(edit self) {
 // news for its full time.
 fn report(setbacks: [Setback], edit notice: Notice?) {
   for setback in setbacks {
-    is_urgent = setback == :pump_freed
-    if notice is some(shown) and shown.is_urgent and not is_urgent { continue }
-    notice = Notice { text: setback.message, is_urgent }
+    is_pinned = setback == :pump_freed
+    if notice is some(shown) and shown.is_pinned and not is_pinned { continue }
+    notice = Notice { text: setback.message, is_pinned }
   }
 }
 

@@ -10,23 +10,23 @@ import ./test_helpers/screen { Glyph, glyphs, shade_of }
 import ./test_helpers/terrain { valley_column }
 
 // The map with the forecast hidden and shown. At 80 by 24, a tile is two characters.
-data Look { hidden: List<List<Glyph>>, shown: List<List<Glyph>> }
+data Comparison { hidden: List<List<Glyph>>, shown: List<List<Glyph>> }
 
-fn look(edit player: Player) -> Look {
+fn compare(edit player: Player) -> Comparison {
   player.app.wants_forecast = false
   hidden = glyphs(player.frame())
   _ = player.press("v")
-  Look { hidden, shown: glyphs(player.frame()) }
+  Comparison { hidden, shown: glyphs(player.frame()) }
 }
 
 // Each of the tile's characters, without the forecast and with it.
-fn Look.at(self, tile: Tile) -> List<(Glyph, Glyph)> {
+fn Comparison.at(self, tile: Tile) -> List<(Glyph, Glyph)> {
   (column, row) = (2 * column_of(tile), row_of(tile) + 1)
   [column, column + 1].map(each => (@hidden[row][each], @shown[row][each]))
 }
 
 // An urgent mark is pink, and any other is violet. A nozzle that stands out with no mark is white.
-fn Look.mark_on(self, tile: Tile) -> Mark? {
+fn Comparison.mark_on(self, tile: Tile) -> Mark? {
   (_, glyph) = try @at(tile).first_where(((was, now)) => was.style.color != now.style.color)
   ink = shade_of(glyph.style.color)
   if ink.brightness() == 255 { return none }
@@ -36,12 +36,12 @@ fn Look.mark_on(self, tile: Tile) -> Mark? {
   if is_pink { :urgent } else { :later }
 }
 
-fn Look.marks(self) -> List<Mark> {
+fn Comparison.marks(self) -> List<Mark> {
   List.filled_by(tile_count, tile => @mark_on(tile)).filter_map(mark => mark)
 }
 
 // The tiles that the forecast has put on black.
-fn Look.standing_out(self) -> List<Tile> {
+fn Comparison.standing_out(self) -> List<Tile> {
   List
     .filled_by(tile_count, tile => Tile(tile))
     .filter(
@@ -61,7 +61,7 @@ test "nothing is marked until v is pressed, and another v takes the marks away" 
 
 test "the tiles that lava will reach are marked, on land and at sea, and the nearest as urgent" {
   var player = Player.paused(1)
-  seen = look(edit player)
+  seen = compare(edit player)
   expect seen.marks().size == 63 and seen.marks().count(mark => mark == :urgent) == 19
   expect seen.mark_on(tile_at(21, 9)) == :later and seen.mark_on(tile_at(22, 15)) == :later
   expect seen.mark_on(tile_at(18, 9)) is none
@@ -71,7 +71,7 @@ test "a surge's marks appear when its tremors begin" {
   var player = Player.paused(1)
   for (tick, count) in [(399, 0), (400, 40)] {
     _ = player.play_to(tick)
-    expect look(edit player).marks().size == count
+    expect compare(edit player).marks().size == count
   }
 }
 
@@ -80,14 +80,14 @@ test "a mark turns urgent 10 seconds before the lava comes, and stays if that ha
   _ = player.press_at(23, 9, "hp")
   for (tick, mark) in [(144, Mark.later), (145, :urgent), (244, :urgent)] {
     _ = player.play_to(tick)
-    expect look(edit player).mark_on(tile_at(21, 10)) == mark
+    expect compare(edit player).mark_on(tile_at(21, 10)) == mark
   }
 
   _ = player.play_to(245)
   crust = copy player.app.game.land.cells[tile_at(21, 10)]
   expect crust.lava == 0
     and crust.rock > 0
-    and look(edit player).mark_on(tile_at(21, 10)) == :urgent
+    and compare(edit player).mark_on(tile_at(21, 10)) == :urgent
   _ = player.play_to(345)
   later = player.app.game.land.cells[tile_at(21, 10)]
   expect later.lava + later.rock > crust.rock
@@ -96,7 +96,7 @@ test "a mark turns urgent 10 seconds before the lava comes, and stays if that ha
 test "a tile with molten lava on it has no mark" {
   var player = Player.paused(1)
   _ = player.play_to(200)
-  seen = look(edit player)
+  seen = compare(edit player)
   expect player.app.game.land.cells[tile_at(22, 8)].lava > 0
   for tile, cell in player.app.game.land.cells {
     if cell.lava > 0 { expect seen.mark_on(tile) is none }
@@ -105,55 +105,55 @@ test "a tile with molten lava on it has no mark" {
 
 test "the homes that will burn stand out, and no others" {
   var player = Player.paused(1)
-  expect look(edit player).standing_out() == [tile_at(21, 9), tile_at(21, 10)]
+  expect compare(edit player).standing_out() == [tile_at(21, 9), tile_at(21, 10)]
   _ = player.press_at(23, 9, "hp")
-  expect look(edit player).standing_out().has(tile_at(21, 10))
+  expect compare(edit player).standing_out().has(tile_at(21, 10))
 }
 
 test "a nozzle stands out until a pump will save its hose" {
   var player = Player.paused(1)
   _ = player.press_at(20, 9, "h")
-  expect look(edit player).standing_out() == [tile_at(20, 9), tile_at(21, 9), tile_at(21, 10)]
+  expect compare(edit player).standing_out() == [tile_at(20, 9), tile_at(21, 9), tile_at(21, 10)]
   _ = player.press("p")
-  expect not look(edit player).standing_out().has(tile_at(20, 9))
+  expect not compare(edit player).standing_out().has(tile_at(20, 9))
   _ = player.press_at(20, 8, "hp")
-  expect look(edit player).standing_out().is_empty()
+  expect compare(edit player).standing_out().is_empty()
 }
 
 test "a barrier site stands out only if lava will get there before it's built" {
   var player = Player.paused(1)
   (west, east) = (tile_at(21, 8), tile_at(22, 8))
   _ = (player.press_at(21, 8, "b"), player.press_at(22, 8, "b"))
-  late = look(edit player).standing_out()
+  late = compare(edit player).standing_out()
   expect late.has(east) and not late.has(west)
 
   _ = (player.press_at(21, 8, "x"), player.press_at(22, 8, "xb"), player.press_at(21, 8, "b"))
-  seen = look(edit player)
+  seen = compare(edit player)
   expect not seen.standing_out().has(east) and not seen.standing_out().has(west)
   expect seen.mark_on(east) == :later
 
   // The first of its orders is built in time, and a second won't be.
   _ = player.press_at(22, 8, "b")
-  expect look(edit player).standing_out().has(east)
+  expect compare(edit player).standing_out().has(east)
 }
 
 test "a site to be leveled stands out only if lava will get there first" {
   var late = Player.paused(1)
   _ = (late.press_at(22, 8, "b"), late.play_to(120))
-  expect not look(edit late).standing_out().has(tile_at(22, 8))
+  expect not compare(edit late).standing_out().has(tile_at(22, 8))
   _ = late.press("x")
-  expect look(edit late).standing_out().has(tile_at(22, 8))
+  expect compare(edit late).standing_out().has(tile_at(22, 8))
   check_screen(edit late)
 
   var timely = Player.paused(25)
   _ = (timely.press_at(20, 7, "bb"), timely.play_to(410), timely.press("x"))
-  seen = look(edit timely)
+  seen = compare(edit timely)
   expect not seen.standing_out().has(tile_at(20, 7)) and seen.mark_on(tile_at(20, 7)) == :later
   check_screen(edit timely)
 }
 
 // The tile's two characters with the forecast shown, and whether each stands on black.
-fn Look.sign_on(self, tile: Tile) -> (Text, List<Bool>) {
+fn Comparison.sign_on(self, tile: Tile) -> (Text, List<Bool>) {
   shown = @at(tile).map(((_, now)) => now)
   (
     shown.map(glyph => "{glyph.char}").join(""),
@@ -162,23 +162,23 @@ fn Look.sign_on(self, tile: Tile) -> (Text, List<Bool>) {
 }
 
 // The cursor's brackets would hide half of a tile on each side of it.
-fn look_from_afar(edit player: Player) -> Look {
+fn compare_from_afar(edit player: Player) -> Comparison {
   _ = player.press_at(0, 0, "")
-  look(edit player)
+  compare(edit player)
 }
 
 test "a nozzle shows beside a site that will be built, and only it stands out if it will be cut" {
   var player = Player.paused(1)
   _ = player.press_at(20, 9, "hb")
-  expect look_from_afar(edit player).sign_on(tile_at(20, 9)) == ("H1", [true, false])
+  expect compare_from_afar(edit player).sign_on(tile_at(20, 9)) == ("H1", [true, false])
   _ = player.press_at(20, 9, "p")
-  expect look_from_afar(edit player).sign_on(tile_at(20, 9)) == ("P1", [false, false])
+  expect compare_from_afar(edit player).sign_on(tile_at(20, 9)) == ("P1", [false, false])
 }
 
 test "a nozzle and a site both stand out if both will be lost, and the bulldozer is still drawn" {
   var player = Player.paused(1)
   _ = (player.press_at(21, 8, "b"), player.press_at(22, 8, "hb"))
-  seen = look_from_afar(edit player)
+  seen = compare_from_afar(edit player)
   expect seen.sign_on(tile_at(22, 8)) == ("H1", [true, true])
   expect seen.sign_on(tile_at(21, 8)) == ("▚1", [false, false])
 }
@@ -186,7 +186,7 @@ test "a nozzle and a site both stand out if both will be lost, and the bulldozer
 test "a hose that crosses a home stands on black with it, if the home will burn" {
   var player = Player.paused(1)
   _ = player.press_at(21, 9, "h")
-  expect look_from_afar(edit player).sign_on(tile_at(21, 10)) == ("╎▙", [true, true])
+  expect compare_from_afar(edit player).sign_on(tile_at(21, 10)) == ("╎▙", [true, true])
 }
 
 test "a mark takes the place of a vent's smallest spark, and of no other" {
@@ -195,7 +195,7 @@ test "a mark takes the place of a vent's smallest spark, and of no other" {
   var player = channel_with(0, [surge])
   for (tick, sign) in [(20, "◆°"), (22, "**"), (24, "*◆"), (26, "°*")] {
     _ = player.play_to(tick)
-    expect look(edit player).sign_on(tile_at(3, 2)).0 == sign
+    expect compare(edit player).sign_on(tile_at(3, 2)).0 == sign
   }
 }
 
@@ -208,7 +208,7 @@ test "there are no marks after a game" {
 }
 
 // The ground behind a diamond is between the two halves of the character that it replaced.
-fn keeps_ground(was: Glyph, now: Glyph) -> Bool {
+fn has_same_background(was: Glyph, now: Glyph) -> Bool {
   if was.char != '▀' { return now.style.background == was.style.background }
   (top, bottom) = (shade_of(was.style.color), shade_of(was.style.background))
   behind = shade_of(now.style.background)
@@ -219,7 +219,7 @@ fn keeps_ground(was: Glyph, now: Glyph) -> Bool {
 
 // Every tile that lava will reach is marked, and no other. Nothing is hidden or cut short.
 fn check_screen(edit player: Player) {
-  seen = look(edit player)
+  seen = compare(edit player)
   (game, forecast) = (player.app.game, player.app.forecast)
   doomed =
     forecast.burning_homes(game) + cut_nozzles(forecast, game) + overrun_sites(forecast, game)
@@ -231,7 +231,7 @@ fn check_screen(edit player: Player) {
       if was.char is '[' | ']' { expect now == was }
       if now.char != was.char {
         expect was.char is '▀' | ' ' | '\'' | ',' | '·' and now.char is '◇' | '◆'
-        expect keeps_ground(was, now)
+        expect has_same_background(was, now)
       }
     }
   }
@@ -255,7 +255,7 @@ test "in a busy game, every mark shows, and hides nothing that matters" (seed: u
 
 // Every nozzle and every site can be read, and stands on black just if it's the one in danger.
 fn check_signs(edit player: Player) {
-  seen = look_from_afar(edit player)
+  seen = compare_from_afar(edit player)
   (game, forecast) = (player.app.game, player.app.forecast)
   (nozzles, sites) = (game.hoses.lines.map(hose => hose.nozzle()), site_of_each_job(game.bulldozer))
   for tile in nozzles + sites {
