@@ -6,7 +6,8 @@ import ./grid { Tile, are_adjacent, columns, rows, tile_count }
 
 spec fn top_of(cell: Cell) -> Int { cell.bedrock + cell.earth + cell.rock + cell.lava }
 
-// **Lava only runs downhill.** A tile gains none unless some stands higher next to it.
+// **Lava only runs downhill.** A tile gains none unless some stands higher next to it. So **high
+// ground holds,** whether it's a hill, a barrier or hardened rock.
 pub proof fn nothing_runs_uphill(before: [Cell], after: [Cell], tile: Tile) {
   require before.size == tile_count and after.size == tile_count and has_flowed(before, after)
   require every other: Tile {

@@ -215,19 +215,8 @@ fn add_jet(edit spray: [Jets], nozzle: Tile) {
 
 // Works for a tick, and returns how many hoses are spraying each tile.
 pub fn Hoses.work(edit self, land: Land, edit setbacks: List<Setback>) -> List<Jets> {
-  // **Water only comes through a sound hose that has a pump.**
-  claim every tile: Tile {
-    if result[tile] > 0 {
-      any hose in @lines {
-        hose.has_pump
-          and hose.laid >= hose.path.size
-          and is_sound(hose, land)
-          and is_in_reach(hose.nozzle(), tile)
-      }
-    }
-  }
-
-  // Every hose that's left is sound, and each of those that has a pump and is laid does spray.
+  // **Water only comes through a sound hose that has a pump.** Every hose that's left is sound, and
+  // the jets are just those of the hoses that have a pump and are laid.
   claim every hose in @lines { is_sound(hose, land) }
   claim result.size == tile_count and every tile: Tile { result[tile] == @jets_on(tile) }
 

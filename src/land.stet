@@ -1,7 +1,7 @@
 // The ground and the lava of the whole map. Nothing outside this module can change either.
 import ./cell { Cell, Jets, max_heat, outflow }
 import ./flow_law { Lava, has_flowed, has_same_ground, sent, so_far }
-import ./grid { Tile, are_adjacent, neighbors, tile_count }
+import ./grid { Tile, neighbors, tile_count }
 
 pub type Cells = List<Cell> where it.size == tile_count
 
@@ -71,27 +71,14 @@ pub fn Land.level(edit self, tile: Tile) {
   cell.barrier = 0
 }
 
-// Whether the ground of this tile is at least as high as the top of any lava next to it.
-spec fn is_above_the_lava(cells: [Cell], tile: Tile) -> Bool {
-  every other: Tile {
-    if are_adjacent(other, tile) and cells[other].lava > 0 {
-      cells[other].surface() <= cells[tile].floor()
-    }
-  }
-}
-
 // Lets the lava run for a tick. Every flow is worked out from how things stood at the start of the
 // tick, so the order of the tiles gives no direction a head start.
 pub fn Land.flow(edit self) {
   claim @erupted == old @erupted
 
-  // **The law of flow is applied to every tile,** on all four sides.
+  // **The law of flow is applied to every tile,** on all four sides. flow_effects.stet says what
+  // follows from that.
   claim has_flowed(old @cells, @cells)
-
-  // **High ground holds,** whether it's a hill, a barrier or hardened rock.
-  claim every tile: Tile {
-    if is_above_the_lava(old @cells, tile) { @cells[tile].lava <= old @cells[tile].lava }
-  }
 
   // Heat is carried as warmth, which is depth times heat, and averaged only once all has moved.
   before = copy @cells
