@@ -1,6 +1,5 @@
 import random
 import ./coast { Coast }
-import ./eruption { Eruption }
 import ./game { Order }
 import ./grid { tile_at }
 import ./test_helpers/dangers { cut_nozzles, overrun_sites }
